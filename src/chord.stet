@@ -1,0 +1,177 @@
+// Reads chord symbols, such as Bbmaj7, F#m7b5 and C7(#9)/E.
+import scan { Scanner }
+import ./pitch { Accidental, Degree, Letter, Name, PitchClass }
+
+pub data Chord {
+  symbol: Text,  // as it was typed
+  root: Name,
+  bass: Name?,           // the note after a slash
+  tones: List<Degree>,   // the third, the fifth and the sixth or seventh, if it has them
+  colors: List<Degree>,  // ninths, elevenths and thirteenths, which a bass only passes through
+}
+
+// Returns the note's degree if it's the root or one of the chord's tones.
+pub fn Chord.degree_of(self, class: PitchClass) -> Degree? {
+  if class == @root.class() { return :root }
+  @tones.first_where(tone => @root.class_above(tone) == class)
+}
+
+// The note that belongs at the bottom of the chord.
+pub fn Chord.bottom(self) -> Name { @bass else @root }
+
+// A chord's notes above its root, while its symbol is being read.
+data Stack {
+  third: Degree? = :three,
+  fifth: Degree? = :five,
+  top: Degree? = none,
+  colors: List<Degree> = [],
+}
+
+type Triad = major | minor | augmented | diminished | half_diminished
+
+pub fn parse(symbol: Str) -> Chord? {
+  plain = symbol.replace("♭", "b").replace("♯", "#").replace("6/9", "69")
+  var scanner = scan.new(plain)
+  root = try read_name(edit scanner)
+  var stack = read_quality(edit scanner)
+  while read_alteration(edit scanner, edit stack) {}
+  bass: Name? = if scanner.eat("/") { try read_name(edit scanner) } else { none }
+  if not scanner.is_at_end() { return none }
+
+  tones = [stack.third, stack.fifth, stack.top].filter_map(tone => tone)
+  Chord { symbol, root, bass, tones, colors: stack.colors }
+}
+
+fn read_name(edit scanner: Scanner) -> Name? {
+  for letter in Letter.all {
+    if not scanner.eat(letter.name.upper_ascii()) { continue }
+    accidental: Accidental = if scanner.eat("b") {
+      :flat
+    } else if scanner.eat("#") {
+      :sharp
+    } else {
+      :natural
+    }
+
+    return Name { letter, accidental }
+  }
+
+  none
+}
+
+// Takes the first of the spellings that comes next. They're separated by spaces.
+fn eat_any(edit scanner: Scanner, spellings: Str) -> Bool {
+  for spelling in spellings.words() {
+    if scanner.eat(spelling) { return true }
+  }
+
+  false
+}
+
+fn comes_next(scanner: Scanner, spellings: Str) -> Bool {
+  var ahead = copy scanner
+  eat_any(edit ahead, spellings)
+}
+
+fn read_triad(edit scanner: Scanner) -> Triad {
+  if comes_next(scanner, "maj ma7 ma9 ma11 ma13 omit") { return :major }
+  if eat_any(edit scanner, "min mi m - −") { return :minor }
+  if eat_any(edit scanner, "aug +") { return :augmented }
+  if eat_any(edit scanner, "dim o ° º") { return :diminished }
+  if eat_any(edit scanner, "ø Ø h") { return :half_diminished }
+  :major
+}
+
+// Reads the triad and the number after it, as in m7, maj9 or dim.
+fn read_quality(edit scanner: Scanner) -> Stack {
+  triad = read_triad(edit scanner)
+  var stack = match triad {
+    :major => Stack {}
+    :minor => Stack { third: :flat_three }
+    :augmented => Stack { fifth: :sharp_five }
+    :diminished => Stack { third: :flat_three, fifth: :flat_five }
+    :half_diminished => Stack { third: :flat_three, fifth: :flat_five, top: :flat_seven }
+  }
+
+  // A triangle is a major seventh even with no number, but "Cmaj" is only a triad.
+  has_triangle = eat_any(edit scanner, "Δ ∆ △ ^")
+  is_major = has_triangle
+    or (not comes_next(scanner, "madd")
+      and eat_any(edit scanner, "maj Maj MAJ Ma MA ma M (maj (Maj (M"))
+  seventh: Degree = if is_major {
+    :seven
+  } else if triad is :diminished {
+    :diminished_seven
+  } else {
+    :flat_seven
+  }
+
+  if scanner.eat("6") {
+    stack.top = :six
+  } else if scanner.eat("7") {
+    stack.top = seventh
+  } else if scanner.eat("9") {
+    stack.top = seventh
+    stack.colors = [:two]
+  } else if scanner.eat("11") {
+    stack.top = seventh
+    stack.colors = [:two, :four]
+    if triad is :major and not is_major { stack.third = :four }  // C11 is played as C9sus4.
+  } else if scanner.eat("13") {
+    stack.top = seventh
+    stack.colors = [:two, :six]
+  } else if has_triangle {
+    stack.top = seventh
+  } else if triad is :major and scanner.eat("5") {
+    stack.third = none
+  }
+
+  stack
+}
+
+table Color     | spellings: Str  | degree: Degree {
+  flat_nine     | "b9 -9"         | :flat_two
+  nine          | "add9 add2 9 2" | :two
+  sharp_nine    | "#9 +9"         | :sharp_two
+  eleven        | "add11 add4 11" | :four
+  sharp_eleven  | "#11 +11 #4"    | :sharp_four
+  flat_thirteen | "b13 -13 b6"    | :flat_six
+  thirteen      | "add13 add6 13" | :six
+}
+
+// Reads one change to the chord, such as b9 or sus4. Returns false if none comes next.
+fn read_alteration(edit scanner: Scanner, edit stack: Stack) -> Bool {
+  if eat_any(edit scanner, "( ) ,") { return true }
+  for color in Color.all {
+    if eat_any(edit scanner, color.spellings) {
+      // An altered color replaces the plain one that the chord's number implied, as in C13b9.
+      stack.colors.retain(
+        other => other.letters != color.degree.letters or other is not :two | :four | :six
+      )
+      stack.colors.push(color.degree)
+      return true
+    }
+  }
+
+  if scanner.eat("sus2") {
+    stack.third = :two
+  } else if eat_any(edit scanner, "sus4 sus") {
+    stack.third = :four
+  } else if eat_any(edit scanner, "b5 -5") {
+    stack.fifth = :flat_five
+  } else if eat_any(edit scanner, "#5 +5 + aug") {
+    stack.fifth = :sharp_five
+  } else if eat_any(edit scanner, "no3 omit3") {
+    stack.third = none
+  } else if eat_any(edit scanner, "no5 omit5") {
+    stack.fifth = none
+  } else if scanner.eat("alt") {
+    stack.fifth = none
+    stack.top = stack.top else :flat_seven
+    stack.colors = [:flat_two, :sharp_two, :flat_five, :flat_six]
+  } else {
+    return false
+  }
+
+  true
+}
