@@ -1,0 +1,45 @@
+// A tune's bars, and the beats that they're played as.
+import ./chord { Chord }
+
+// A number of beats, passes or choruses. A WAV file can't hold a million beats at any tempo.
+pub type Count = Int where 1 <= it <= 1_000_000
+
+// An equal share of a bar. A held slot carries on the chord before it.
+pub data Slot { chord: Chord, is_held: Bool }
+
+pub data Bar {
+  number: Int,   // its place in the written chart, from 1
+  meter: Count,  // how many beats it has
+  slots: List<Slot>,
+} where slots.size > 0 and meter % slots.size == 0
+
+pub data Beat {
+  bar: Int,       // the number of the written bar
+  number: Count,  // its place in that bar, from 1
+  meter: Count,
+  chord: Chord,
+  starts_chord: Bool,  // A chord that's held over a barline starts again there.
+}
+
+fn Bar.beat(self, index: Int) -> Beat {
+  require 0 <= index < @meter
+
+  beats_per_slot = @meter / @slots.size
+  slot = @slots[index / beats_per_slot]
+  starts_chord = index == 0 or (index % beats_per_slot == 0 and not slot.is_held)
+  Beat { bar: @number, number: index + 1, meter: @meter, chord: slot.chord, starts_chord }
+}
+
+pub fn Bar.beats(self) -> List<Beat> {
+  // A bar has exactly its number of beats, counted from 1.
+  claim result.size == @meter
+  claim every index, beat in result { beat.bar == @number and beat.number == index + 1 }
+
+  // Every chord that's written gets a beat to start on, at the start of its share of the bar.
+  claim every index, slot in @slots {
+    beat = result[index * (@meter / @slots.size)]
+    beat.chord == slot.chord and (slot.is_held or beat.starts_chord)
+  }
+
+  List.filled_by(@meter, index => @beat(index))
+}
