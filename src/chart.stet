@@ -1,7 +1,7 @@
 // Reads a chord chart. Whatever could be played in two ways is refused, with its line and column.
 import scan
-import ./form { Bar, Count, Slot }
-import ./tokens { Sign }
+import ./form { Bar, Count, Ending, Section, Slot }
+import ./tokens { Barline, Sign }
 
 // What's wrong with the sign that's being read.
 type Mistake { message: Text }
@@ -59,9 +59,21 @@ fn BarReader.finish(edit self) -> Bar? {
   bar
 }
 
+// Where the next bar goes.
+type Place =
+  | in_plain_bars  // which a ":|" may yet repeat
+  | in_repeat      // after "|:"
+  | in_ending
+  | between_endings
+
+const ending_is_due = "an ending that goes back with :| has to be followed by the next ending"
+
 type ChartReader {
   bar: BarReader = BarReader {},
-  bars: List<Bar> = [],
+  place: Place = :in_plain_bars,
+  section: Section = Section {},
+  sections: List<Section> = [],
+  before_endings: Bar? = none,
   expects_bar: Bool = false,  // whether a barline on this line has begun a bar
 }
 
@@ -71,14 +83,8 @@ fn ChartReader.read(edit self, take sign: Sign) {
     :hold => @bar.hold()
     :same_bar => @bar.copy_previous()
     :meter(meter) => @bar.set_meter(meter)
-    :barline => {
-      if @expects_bar and @bar.is_empty() {
-        fail mistake("this bar is empty: write % to play the one before it again")
-      }
-
-      @end_bar()
-      @expects_bar = true
-    }
+    :ending(passes) => @start_ending(passes)
+    :barline(barline) => @read_barline(barline)
     :line_end => {
       @end_bar()
       @expects_bar = false
@@ -87,16 +93,114 @@ fn ChartReader.read(edit self, take sign: Sign) {
 }
 
 fn ChartReader.end_bar(edit self) {
-  if @bar.finish() is some(bar) { @bars.push(bar) }
+  bar = @bar.finish() else return
+  match @place {
+    :in_plain_bars | :in_repeat => @section.body.push(bar)
+    :in_ending => @section.endings[@section.endings.size - 1].bars.push(bar)
+    :between_endings => fail mistake(ending_is_due)
+  }
 }
 
-pub fn parse(text: Str) -> List<Bar> {
+fn ChartReader.read_barline(edit self, barline: Barline) {
+  if @expects_bar and @bar.is_empty() and not barline.opens {
+    fail mistake("this bar is empty: write % to play the one before it again")
+  }
+
+  @end_bar()
+  if barline.repeats {
+    @go_back(barline.times)
+  } else if barline.is_double and @place is :in_ending {
+    @end_section()
+  }
+
+  if barline.opens {
+    if @place is :in_repeat { fail mistake("a repeat can't start inside another") }
+    @end_section()
+    @place = :in_repeat
+  }
+
+  @expects_bar = barline.opens or not (barline.repeats or barline.is_double)
+}
+
+// Reads a ":|".
+fn ChartReader.go_back(edit self, times: Count?) {
+  match @place {
+    :in_plain_bars | :in_repeat => {
+      if @section.body.is_empty() { fail mistake("there are no bars to repeat") }
+      @section.times = times else 2
+      @keep_section()
+    }
+    :in_ending => {
+      if times is not none {
+        fail mistake("the endings' numbers already say how often to repeat")
+      }
+
+      @place = :between_endings
+    }
+    :between_endings => fail mistake(ending_is_due)
+  }
+}
+
+fn ChartReader.start_ending(edit self, take passes: List<Count>) {
+  if not @bar.is_empty() {
+    fail mistake("an ending's number goes at the start of a bar")
+  }
+
+  match @place {
+    :in_plain_bars | :in_repeat => @before_endings = @bar.previous
+    :in_ending => fail mistake("the ending before this one needs a :|")
+    // A later ending follows the bar that's played before it, and not the one that's written there.
+    :between_endings => @bar.previous = @before_endings
+  }
+
+  for pass in passes { @section.times = max(@section.times, pass) }
+  @section.endings.push(Ending { passes, bars: [] })
+  @place = :in_ending
+}
+
+// Ends the section without a ":|".
+fn ChartReader.end_section(edit self) {
+  match @place {
+    :in_plain_bars => {}
+    :in_repeat => fail mistake("a repeat was opened with |: and never closed with :|")
+    :in_ending => check_endings(@section)
+    :between_endings => fail mistake(ending_is_due)
+  }
+
+  @keep_section()
+}
+
+fn ChartReader.keep_section(edit self) {
+  section = replace(edit @section, Section {})
+  if section != Section {} { @sections.push(section) }
+  @place = :in_plain_bars
+}
+
+// Each pass needs exactly one ending, and only the last pass may leave the repeat.
+fn check_endings(section: Section) {
+  if section.endings.any(ending => ending.bars.is_empty()) { fail mistake("an ending has no bars") }
+  passes = section.endings.flat_map(ending => ending.passes).sorted()
+  for index, pass in passes {
+    if pass <= index { fail mistake("ending {pass} is written twice") }
+    if pass > index + 1 { fail mistake("ending {index + 1} is missing") }
+  }
+
+  last = section.endings[section.endings.size - 1]
+  if section.times == 1 or last.passes != [section.times] {
+    fail mistake(
+      "ending {last.passes.min() else panic("an ending has a number")} needs a :|, and a last ending after it"
+    )
+  }
+}
+
+pub fn parse(text: Str) -> List<Section> {
   scanner = scan.new(text)
   var reader = ChartReader {}
   for token in tokens.read(text) {
     reader.read(token.sign) catch e { fail scanner.error_at(token.offset, e.message) }
   }
 
-  if reader.bars.is_empty() { fail scanner.error_at(0, "the chart has no chords") }
-  reader.bars
+  reader.end_section() catch e { fail scanner.error_at(text.trim_end().size, e.message) }
+  if reader.sections.is_empty() { fail scanner.error_at(0, "the chart has no chords") }
+  reader.sections
 }

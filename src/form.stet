@@ -1,4 +1,4 @@
-// A tune's bars, and the beats that they're played as.
+// A tune's bars, repeats and endings, and the beats that they're played as.
 import ./chord { Chord }
 
 // A number of beats, passes or choruses. A WAV file can't hold a million beats at any tempo.
@@ -12,6 +12,11 @@ pub data Bar {
   meter: Count,  // how many beats it has
   slots: List<Slot>,
 } where slots.size > 0 and meter % slots.size == 0
+
+pub data Ending { passes: List<Count>, bars: List<Bar> }
+
+// Bars that are played `times` times over, each time followed by the ending for that pass.
+pub data Section { body: List<Bar> = [], times: Count = 1, endings: List<Ending> = [] }
 
 pub data Beat {
   bar: Int,       // the number of the written bar
@@ -42,4 +47,56 @@ pub fn Bar.beats(self) -> List<Beat> {
   }
 
   List.filled_by(@meter, index => @beat(index))
+}
+
+fn Ending.is_for(self, pass: Int) -> Bool { @passes.any(number => number == pass) }
+
+spec fn pass_through(section: Section, pass: Int) -> [Bar] {
+  section.body
+    + section.endings.flat_map(ending => if ending.is_for(pass) { ending.bars[..] } else { [] })
+}
+
+spec fn all_passes(section: Section) -> [Bar] {
+  range_list(1, section.times + 1).flat_map(pass => pass_through(section, pass))
+}
+
+fn Section.pass(self, pass: Int) -> List<Bar> {
+  claim result == pass_through(self, pass)
+
+  var bars = @body
+  for ending in @endings {
+    if ending.is_for(pass) { bars.extend(ending.bars) }
+  }
+
+  bars
+}
+
+fn Section.unfold(self) -> List<Bar> {
+  claim result == all_passes(self)
+
+  var bars = List<Bar>()
+  for pass in 1..@times + 1 { bars.append(@pass(pass)) }
+  bars
+}
+
+// Lists the bars of one chorus, in the order that they're played.
+pub fn unfold(sections: [Section]) -> List<Bar> {
+  claim result == sections.flat_map(section => all_passes(section))
+
+  // No bar is lost, whether it's in a section's body or in the ending for one of its passes.
+  claim every section in sections {
+    every bar in section.body { result.has(bar) }
+  }
+
+  claim every section in sections {
+    every ending in section.endings {
+      if ending.passes.any(pass => pass <= section.times) {
+        every bar in ending.bars { result.has(bar) }
+      }
+    }
+  }
+
+  var bars = List<Bar>()
+  for section in sections { bars.append(section.unfold()) }
+  bars
 }

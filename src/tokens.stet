@@ -3,12 +3,20 @@ import scan { Scanner }
 import ./chord { Chord }
 import ./form { Count }
 
+pub data Barline {
+  repeats: Bool,    // ":|"
+  times: Count?,    // ":| x3"
+  is_double: Bool,  // "||" or "|]"
+  opens: Bool,      // "|:"
+}
+
 pub type Sign =
   | chord(Chord)
-  | hold          // "/"
-  | same_bar      // "%"
-  | meter(Count)  // "3/4"
-  | barline
+  | hold                         // "/"
+  | same_bar                     // "%"
+  | meter(Count)                 // "3/4"
+  | ending(passes: List<Count>)  // "1." or "1,2."
+  | barline(Barline)
   | line_end
 
 pub data Token { sign: Sign, offset: Size }
@@ -42,8 +50,24 @@ fn read_line(edit scanner: Scanner, edit tokens: List<Token>) {
 }
 
 fn read_barline(edit scanner: Scanner) -> Sign {
-  if not scanner.eat("|") { fail scanner.error("a colon has to touch a barline") }
-  :barline
+  offset = scanner.offset()
+  repeats = scanner.eat(":")
+  if not scanner.eat("|") {
+    fail scanner.error_at(offset, "a colon has to touch a barline")
+  }
+
+  is_double = scanner.eat("|") or scanner.eat("]")
+  opens = scanner.eat(":")
+  times = if repeats and not opens { read_times(edit scanner) } else { none }
+  :barline(Barline { repeats, times, is_double, opens })
+}
+
+fn read_times(edit scanner: Scanner) -> Count? {
+  scanner.skip_while(blank)
+  offset = scanner.offset()
+  if not scanner.eat("x") { return none }
+  parse_count(scanner.eat_until_one_of(word_end))
+    else fail scanner.error_at(offset, "x needs the number of times to play, as in x3")
 }
 
 fn read_word(edit scanner: Scanner) -> Sign {
@@ -52,9 +76,11 @@ fn read_word(edit scanner: Scanner) -> Sign {
   if word == "/" { return :hold }
   if word == "%" { return :same_bar }
   if word[0].is_digit() {
-    return :meter(
-      parse_meter(word)
-        else fail scanner.error_at(offset, "'{word}' isn't a meter in quarter notes, such as 3/4")
+    if parse_meter(word) is some(meter) { return :meter(meter) }
+    if parse_passes(word) is some(passes) { return :ending(passes) }
+    fail scanner.error_at(
+      offset,
+      "'{word}' isn't an ending, such as 1., or a meter in quarter notes, such as 3/4",
     )
   }
 
@@ -62,5 +88,11 @@ fn read_word(edit scanner: Scanner) -> Sign {
 }
 
 fn parse_meter(word: Str) -> Count? { parse_count(try word.strip_suffix("/4")) }
+
+fn parse_passes(word: Str) -> List<Count>? {
+  var passes = List<Count>()
+  for digits in (try word.strip_suffix(".")).split(',') { passes.push(try parse_count(digits)) }
+  passes
+}
 
 fn parse_count(digits: Str) -> Count? { Count.of(try digits.parse_digits(10)) }
