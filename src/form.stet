@@ -100,3 +100,13 @@ pub fn unfold(sections: [Section]) -> List<Bar> {
   for section in sections { bars.append(section.unfold()) }
   bars
 }
+
+// Lists the beats of one chorus.
+pub fn beats(sections: [Section]) -> List<Beat> {
+  claim result.size == unfold(sections).sum(bar => bar.meter)
+  claim result == unfold(sections).flat_map(bar => bar.beats())
+
+  var all = List<Beat>()
+  for bar in unfold(sections) { all.append(bar.beats()) }
+  all
+}

@@ -1,0 +1,84 @@
+// Chooses the scale that the bass walks on under each chord. A symbol leaves some notes open, and
+// the chords around it settle them: Am7 takes an F before Dm7, but an F# before D7.
+import ./chord { Chord }
+import ./form { Beat }
+import ./pitch { Degree, Name, PitchClass }
+
+// A beat, with the notes of its scale that aren't in its chord.
+pub data Context { beat: Beat, steps: List<Degree> }
+
+pub fn Context.step_of(self, class: PitchClass) -> Degree? {
+  @steps.first_where(step => @beat.chord.root.class_above(step) == class)
+}
+
+pub fn contexts(beats: [Beat]) -> List<Context> {
+  claim result.size == beats.size
+  claim every at, beat in beats { result[at].beat == beat }
+
+  scales = steps_by_beat(beats)
+  List.filled_by(beats.size, at => Context { beat: beats[at], steps: scales[at] })
+}
+
+fn steps_by_beat(beats: [Beat]) -> List<List<Degree>> {
+  var changes = List<Chord>(), change_of_beat = List<Int>()
+  for beat in beats {
+    if changes.last()?.symbol != beat.chord.symbol { changes.push(beat.chord) }
+    change_of_beat.push(changes.size - 1)
+  }
+
+  scales = List.filled_by(changes.size, at => passing_steps(changes[at], hints(changes, at)))
+  change_of_beat.map(change => scales[change])
+}
+
+// The notes around a chord, with the most telling first. The tune goes round, so its ends meet.
+fn hints(changes: [Chord], at: Int) -> List<Name> {
+  var names: List<Name> = [changes[at].bottom()]
+  for distance in [1, -1, 2, -2] {
+    near = changes[(at + distance).floor_mod(changes.size)]
+    names.push(near.root)
+    for tone in near.tones { names.push(near.root.above(tone)) }
+  }
+
+  names
+}
+
+fn passing_steps(chord: Chord, hints: [Name]) -> List<Degree> {
+  written = chord.tones + chord.colors
+  var steps = chord.colors
+  for choices in open_choices(written) {
+    usual = choices.first() else continue
+    if written.any(degree => degree.letters == usual.letters) { continue }
+    hinted = hints.filter_map(hint => choices.first_where(step => chord.root.above(step) == hint))
+    steps.push(hinted.first() else usual)
+  }
+
+  steps.filter(step => chord.degree_of(chord.root.class_above(step)) is none)
+}
+
+// What each step from the 2nd to the 7th may be, if the symbol doesn't say. The usual one is first.
+fn open_choices(written: [Degree]) -> List<List<Degree>> {
+  if written.has(:sharp_five) { return [[:two], [:sharp_four], [:flat_seven]] }
+  if written.has(:diminished_seven) { return [[:two], [:four], [:flat_six]] }
+  if written.has(:flat_three) and written.has(:flat_five) {
+    return [[:flat_two, :two], [:four], [:flat_six], [:flat_seven]]
+  }
+
+  if written.has(:flat_five) { return [[:two], [:flat_six], [:flat_seven]] }
+  if written.has(:flat_three) {
+    return [[:two, :flat_two], [:four], [:five], [:six, :flat_six], [:flat_seven, :seven]]
+  }
+
+  if written.has(:seven) {
+    return [[:two], [:three], [:four, :sharp_four], [:five], [:six]]
+  }
+
+  sixths: List<Degree> = if written.has(:flat_two) { [:flat_six, :six] } else { [:six, :flat_six] }
+  [
+    [:two, :flat_two],
+    [:three, :flat_three],
+    [:four, :sharp_four],
+    [:five],
+    sixths,
+    [:seven, :flat_seven],
+  ]
+}
