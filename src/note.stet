@@ -1,0 +1,110 @@
+// The rules of a walking line: which notes a beat allows, and what job each would do there.
+import ./chord { Chord }
+import ./form { Beat }
+import ./pitch { Degree, Name, Pitch, class_of }
+import ./scale { Context }
+
+pub type Job =
+  | bass_note  // the one that's written after a slash
+  | chord_note(Degree)
+  | scale_step(Degree)
+  | approach(target: Pitch)
+
+pub data Note { pitch: Pitch, job: Job }
+
+// Whether the pitch is that degree above the named note, in some octave.
+pub spec fn is_degree(pitch: Int, name: Name, degree: Degree) -> Bool {
+  (pitch - name.letter.half_steps - name.accidental.half_steps - degree.half_steps) % 12 == 0
+}
+
+pub spec fn is_written_bass(chord: Chord, pitch: Int) -> Bool {
+  chord.bass is some(bass) and is_degree(pitch, bass, :root)
+}
+
+pub spec fn belongs_to(chord: Chord, pitch: Int) -> Bool {
+  is_written_bass(chord, pitch)
+    or is_degree(pitch, chord.root, :root)
+    or any tone in chord.tones { is_degree(pitch, chord.root, tone) }
+}
+
+// A chord begins on one of its own notes, and on its written bass note if it has one.
+pub spec fn begins_well(beat: Beat, pitch: Int) -> Bool {
+  not beat.starts_chord
+    or (belongs_to(beat.chord, pitch)
+      and (beat.chord.bass is none or is_written_bass(beat.chord, pitch)))
+}
+
+// Whether the note does what its job says, given the pitch on the next beat, if there is one.
+pub spec fn does_its_job(beat: Beat, note: Note, next_beat: Beat, next: Pitch?) -> Bool {
+  match note.job {
+    :bass_note => is_written_bass(beat.chord, note.pitch)
+    :chord_note(degree) => (degree is :root or beat.chord.tones.has(degree))
+      and is_degree(note.pitch, beat.chord.root, degree)
+    :scale_step(degree) => is_degree(note.pitch, beat.chord.root, degree)
+      and next is some(to)
+      and 1 <= (to - note.pitch).abs() <= 2
+    :approach(target) => next == some(target)
+      and (target - note.pitch).abs() == 1
+      and belongs_to(next_beat.chord, target)
+  }
+}
+
+// Returns the job of a pitch that the beat allows whatever comes next.
+pub fn resting_job(beat: Beat, pitch: Pitch) -> Job? {
+  claim if result is not none { belongs_to(beat.chord, pitch) and begins_well(beat, pitch) }
+  claim if class_of(pitch) == beat.chord.bottom().class() { result is not none }
+
+  if beat.chord.bass is some(bass) {
+    if bass.class() == class_of(pitch) { return :bass_note }
+    if beat.starts_chord { return none }
+  }
+
+  :chord_note(try beat.chord.degree_of(class_of(pitch)))
+}
+
+// Returns none if the pitch can't be played on this beat, on the way to `next`.
+pub fn job_of(here: Context, pitch: Pitch, next_beat: Beat, next: Pitch?) -> Job? {
+  claim if result is some(job) {
+    begins_well(here.beat, pitch) and does_its_job(here.beat, Note { pitch, job }, next_beat, next)
+  }
+
+  claim if class_of(pitch) == here.beat.chord.bottom().class() { result is not none }
+
+  if resting_job(here.beat, pitch) is some(job) { return job }
+  if here.beat.starts_chord { return none }
+  target = try next
+  distance = (target - pitch).abs()
+  if distance is not 1 | 2 { return none }
+
+  // A half step into a new chord is heard as an approach, even if it's also in the scale.
+  step = here.step_of(class_of(pitch))
+  can_approach = distance == 1 and resting_job(next_beat, target) is not none
+  if can_approach and (next_beat.starts_chord or step is none) { return :approach(target) }
+  :scale_step(try step)
+}
+
+// Lists every note that the beat allows on the way to `next`, apart from the pitch to `avoid`.
+pub fn options(here: Context, next_beat: Beat, next: Pitch?, avoid: Pitch?) -> List<Note> {
+  claim every note in result {
+    begins_well(here.beat, note.pitch)
+      and does_its_job(here.beat, note, next_beat, next)
+      and avoid != some(note.pitch)
+  }
+
+  // The line is never cornered, since the range has two of the chord's bottom note.
+  claim result.size > 0
+
+  spec low = pitch.lowest + (here.beat.chord.bottom().class() - pitch.lowest).floor_mod(12)
+  spec safe = if avoid == some(Pitch(low)) { low + 12 } else { low }
+  var notes = List<Note>()
+  for candidate in pitch.lowest..pitch.highest + 1 {
+    invariant candidate <= safe or notes.size > 0
+
+    if avoid == some(Pitch(candidate)) { continue }
+    if job_of(here, candidate, next_beat, next) is some(job) {
+      notes.push(Note { pitch: candidate, job })
+    }
+  }
+
+  notes
+}
