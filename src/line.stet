@@ -1,0 +1,70 @@
+// Plans the bass line. It works back from the last beat, so that each note is chosen knowing where
+// it has to lead, and it only ever picks from the notes that the rules allow.
+import ./form { Beat, Count }
+import ./note { Note, begins_well, does_its_job }
+import ./pitch { Pitch }
+import ./scale { Context }
+
+// Here and below, `following` is the next chorus, which is empty after the last.
+spec fn is_played_well(beats: [Beat], chorus: [Note], following: [Note], at: Int) -> Bool {
+  note = chorus.get(at) else return false
+  beat = beats.get(at) else return false
+  next_beat = beats.get(at + 1) else beats[0]
+  next = chorus.get(at + 1) else following.first()
+  begins_well(beat, note.pitch) and does_its_job(beat, note, next_beat, next?.pitch)
+}
+
+// Returns each chorus's notes.
+pub fn plan(beats: [Beat], chorus_count: Count) -> List<List<Note>> {
+  // Every chorus has one note for each beat.
+  claim result.size == chorus_count and every chorus in result { chorus.size == beats.size }
+
+  // Every chord begins well and every note does its job, from one chorus into the next too.
+  claim every index, chorus in result {
+    every at in 0..beats.size {
+      is_played_well(beats, chorus, chorus_after(result, index), at)
+    }
+  }
+
+  contexts = scale.contexts(beats)
+  var choruses = List.filled(chorus_count, List<Note>())
+  for index in reverse 0..chorus_count {
+    invariant choruses.size == chorus_count
+    invariant every done in index..chorus_count { choruses[done].size == beats.size }
+    invariant every done in index..chorus_count {
+      every at in 0..beats.size {
+        is_played_well(beats, choruses[done], chorus_after(choruses, done), at)
+      }
+    }
+
+    choruses[index] = plan_chorus(beats, contexts, chorus_after(choruses, index))
+  }
+
+  choruses
+}
+
+fn chorus_after(choruses: [List<Note>], index: Size) -> [Note] {
+  if index + 1 < choruses.size { choruses[index + 1][..] } else { [] }
+}
+
+fn plan_chorus(beats: [Beat], contexts: [Context], following: [Note]) -> List<Note> {
+  proved require contexts.size == beats.size
+    and every at, beat in beats { contexts[at].beat == beat }
+  claim result.size == beats.size
+  claim every at in 0..beats.size { is_played_well(beats, result, following, at) }
+
+  // Each of these notes is replaced before it's read.
+  var chorus = List.filled(beats.size, Note { pitch: pitch.lowest, job: :bass_note })
+  for at in reverse 0..beats.size {
+    invariant chorus.size == beats.size
+    invariant every done in at..beats.size { is_played_well(beats, chorus, following, done) }
+
+    next_beat = beats.get(at + 1) else beats[0]
+    next = (chorus.get(at + 1) else following.first())?.pitch
+    options = note.options(contexts[at], next_beat, next, none)
+    chorus[at] = options.min_by(option => ((option.pitch - (next else 36)).abs() - 2).abs())
+      else panic("every beat has an option")
+  }
+
+  chorus
+}
