@@ -43,7 +43,7 @@ pub fn plan(beats: [Beat], chorus_count: Count) -> List<List<Note>> {
   choruses
 }
 
-fn chorus_after(choruses: [List<Note>], index: Size) -> [Note] {
+pub fn chorus_after(choruses: [List<Note>], index: Size) -> [Note] {
   if index + 1 < choruses.size { choruses[index + 1][..] } else { [] }
 }
 

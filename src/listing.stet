@@ -1,0 +1,103 @@
+// Writes the line out, a beat to a row, with a sideways plot of its pitch and each note's job.
+import ./form { Beat }
+import ./line
+import ./note { Note }
+import ./pitch { Name, Pitch, class_of }
+
+data Played { beat: read Beat, note: Note }
+
+fn Played.name(self) -> Text {
+  chord = @beat.chord
+  name = match @note.job {
+    :bass_note => chord.bottom()
+    :chord_note(degree) | :scale_step(degree) => chord.root.above(degree)
+    :approach(target) =>
+      pitch.plain_name(class_of(@note.pitch), prefers_sharp: target > @note.pitch)
+  }
+
+  name.text_at(@note.pitch)
+}
+
+// What the note is to its own chord.
+fn Played.role(self) -> Text {
+  match @note.job {
+    :bass_note => "written bass of {@beat.chord.symbol}"
+    :chord_note(degree) => "{degree.label} of {@beat.chord.symbol}"
+    :scale_step(degree) => "scale step ({degree.label})"
+    :approach(_) => "half-step approach"
+  }
+}
+
+fn Played.explanation(self, next: Played?) -> Text {
+  to = next else return "{@role()}, left to ring"
+  rise = to.note.pitch - @note.pitch
+  move = "{if rise > 0 { "up" } else { "down" }} to {to.name()}"
+  arrival = "{move}, the {to.role()}"
+  match @note.job {
+    :approach(_) => "{@role()} {arrival}"
+    :scale_step(_) => "{@role()} {if to.beat.starts_chord { arrival } else { move }}"
+    :bass_note | :chord_note(_) => if to.beat.starts_chord and rise.abs() is 1 | 2 {
+      "{@role()}, stepping {arrival}"
+    } else {
+      @role()
+    }
+  }
+}
+
+// Each E is marked, so that the eye can follow the climbs and descents.
+fn plot(played: Pitch) -> Text {
+  List
+    .filled_by(pitch.highest - pitch.lowest + 1, column => if pitch.lowest + column == played {
+      "o"
+    } else if column % 12 == 0 {
+      "."
+    } else {
+      " "
+    })
+    .join("")
+}
+
+// Says where a repeat or an ending has taken the music.
+fn jump(from: Beat, to: Beat) -> Text? {
+  if to.number != 1 or to.bar == from.bar + 1 { return none }
+  if to.bar <= from.bar { "repeat from bar {to.bar}" } else { "skip to the ending at bar {to.bar}" }
+}
+
+data Layout { bar_width: Size, chord_width: Size }
+
+fn Layout.row(self, bar: Str, beat: Str, chord: Str, note: Str, picture: Str, job: Str) -> Text {
+  "{bar.pad_start(@bar_width)} {beat.pad_start(4)}  {chord.pad_end(@chord_width)}  {note.pad_end(4)}  {picture}  {job}\n"
+}
+
+// Lists one chorus. Bars have the numbers of their places in the written chart.
+pub fn chorus_text(beats: [Beat], choruses: [List<Note>], index: Size) -> Text {
+  var layout = Layout { bar_width: "bar".size, chord_width: "chord".size }
+  for beat in beats {
+    layout.bar_width = max(layout.bar_width, "{beat.bar}".size)
+    layout.chord_width = max(layout.chord_width, beat.chord.symbol.char_count())
+  }
+
+  var text = "\nChorus {index + 1} of {choruses.size}\n"
+  text.add(layout.row("bar", "beat", "chord", "note", "E1          E2          E3  ", "job"))
+
+  notes = choruses[index] + line.chorus_after(choruses, index).first_items(1)
+  for at, beat in beats {
+    if at > 0 and jump(beats[at - 1], beat) is some(where_to) { text.add("    ({where_to})\n") }
+    played = Played { beat, note: notes[at] }
+    next = notes.get(at + 1).map(note => Played { beat: beats[(at + 1) % beats.size], note })
+    bar = if beat.number == 1 { "{beat.bar}" } else { "" }
+    symbol = if beat.starts_chord { beat.chord.symbol } else { "" }
+    text.add(
+      layout.row(
+        bar,
+        "{beat.number}",
+        symbol,
+        played.name(),
+        plot(played.note.pitch),
+        played.explanation(next),
+      )
+    )
+  }
+
+  text
+}
