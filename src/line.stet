@@ -3,7 +3,12 @@
 import ./form { Beat, Count }
 import ./note { Note, begins_well, does_its_job }
 import ./pitch { Pitch }
+import ./route
 import ./scale { Context }
+import ./taste
+
+// A longer chorus is searched a stretch at a time, since the search keeps 6 KB for each beat.
+const stretch_size = 512
 
 // Here and below, `following` is the next chorus, which is empty after the last.
 spec fn is_played_well(beats: [Beat], chorus: [Note], following: [Note], at: Int) -> Bool {
@@ -55,16 +60,32 @@ fn plan_chorus(beats: [Beat], contexts: [Context], following: [Note]) -> List<No
 
   // Each of these notes is replaced before it's read.
   var chorus = List.filled(beats.size, Note { pitch: pitch.lowest, job: :bass_note })
+  var routes = route.search(contexts, 0, [])
   for at in reverse 0..beats.size {
     invariant chorus.size == beats.size
     invariant every done in at..beats.size { is_played_well(beats, chorus, following, done) }
 
+    if at + 1 == beats.size or (at + 1) % stretch_size == 0 {
+      first = at - at % stretch_size
+      wishes = List.filled_by(
+        at + 1 - first,
+        index => taste.wish(beats, first + index, following.is_empty()),
+      )
+      routes = route.search(contexts, first, wishes)
+    }
+
     next_beat = beats.get(at + 1) else beats[0]
-    next = (chorus.get(at + 1) else following.first())?.pitch
-    options = note.options(contexts[at], next_beat, next, none)
-    chorus[at] = options.min_by(option => ((option.pitch - (next else 36)).abs() - 2).abs())
+    next = note_at(chorus, following, at + 1)
+    after_next = note_at(chorus, following, at + 2)
+    options = note.options(contexts[at], next_beat, next?.pitch, none)
+    chorus[at] = options.min_by(option => routes.cost(at, option, next, after_next))
       else panic("every beat has an option")
   }
 
   chorus
+}
+
+// Counts on from one chorus into the next.
+fn note_at(chorus: [Note], following: [Note], at: Int) -> Note? {
+  chorus.get(at) else following.get(at - chorus.size)
 }

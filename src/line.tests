@@ -1,6 +1,10 @@
 import ./chart
 import ./form
 
+const blues: Str = embed "../charts/blues.txt"
+const standard: Str = embed "../charts/minor-standard.txt"
+const waltz: Str = embed "../charts/waltz.txt"
+
 // Each chord's notes are written out by hand, in half steps above its root.
 table Quality     | suffix: Str | notes: List<Int> {
   major           | ""          | [0, 4, 7]
@@ -55,4 +59,48 @@ test "any chart gets a line that keeps the rules" (bars: SampleChart, chorus_cou
       expect notes[index + 1].pitch == target and (note.pitch - target).abs() == 1
     }
   }
+}
+
+// Four choruses, end to end.
+data Performance { beats: List<Beat>, notes: List<Note> }
+
+fn perform(text: Str) -> Performance {
+  beats = form.beats(chart.parse(text))
+  Performance {
+    beats: beats + beats + beats + beats,
+    notes: plan(beats, 4).flat_map(chorus => chorus),
+  }
+}
+
+// The percentage of beats that pass the test. The last is left out, since it leads nowhere.
+fn Performance.percent(self, passes: fn(Int) -> Bool) -> Int {
+  100 * List.filled_by(@notes.size - 1, at => at).count(at => passes(at)) / (@notes.size - 1)
+}
+
+fn Performance.move(self, at: Int) -> Int { (@notes[at + 1].pitch - @notes[at].pitch).abs() }
+
+test "the line walks: mostly by step, seldom repeating a note, and never leaping over an octave" {
+  line = perform(each(blues, standard, waltz, "Dm7 | % | % | %", "|: C | F7 | Bm7 :| x50"))
+  expect line.percent(at => line.move(at) is 1 | 2) >= 50
+  expect line.percent(at => line.move(at) == 0) <= 2
+  for at in 0..line.notes.size - 1 { expect line.move(at) <= 12 }
+}
+
+test "it mixes chord notes, scale steps and approaches" {
+  line = perform(each(blues, standard))
+  expect line.percent(at => line.notes[at].job is :chord_note(_)) >= 45
+  expect line.percent(at => line.notes[at].job is :scale_step(_)) >= 8
+  expect line.percent(at => line.notes[at].job is :approach(_)) >= 10
+}
+
+test "it steers into most chords by step, and lands on most of their roots" {
+  line = perform(each(blues, standard))
+  starts = line.percent(at => line.beats[at + 1].starts_chord)
+  expect line.percent(at => line.beats[at + 1].starts_chord and line.move(at) <= 2) * 10
+    >= starts * 7
+  expect line.percent(
+    at => line.beats[at + 1].starts_chord
+      and line.notes[at + 1].job is :chord_note(:root) | :bass_note
+  ) * 10 >= starts * 7
+  expect line.notes[0].job == :chord_note(:root) and line.notes.last()?.job == :chord_note(:root)
 }
