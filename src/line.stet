@@ -1,11 +1,13 @@
 // Plans the bass line. It works back from the last beat, so that each note is chosen knowing where
 // it has to lead, and it only ever picks from the notes that the rules allow.
+import random
+import ./contour
 import ./form { Beat, Count }
 import ./note { Note, begins_well, does_its_job }
 import ./pitch { Pitch }
 import ./route
 import ./scale { Context }
-import ./taste
+import ./taste { Wish }
 
 // A longer chorus is searched a stretch at a time, since the search keeps 6 KB for each beat.
 const stretch_size = 512
@@ -19,8 +21,8 @@ spec fn is_played_well(beats: [Beat], chorus: [Note], following: [Note], at: Int
   begins_well(beat, note.pitch) and does_its_job(beat, note, next_beat, next?.pitch)
 }
 
-// Returns each chorus's notes.
-pub fn plan(beats: [Beat], chorus_count: Count) -> List<List<Note>> {
+// Returns each chorus's notes. The same seed always gives the same line.
+pub fn plan(beats: [Beat], chorus_count: Count, seed: Int) -> List<List<Note>> {
   // Every chorus has one note for each beat.
   claim result.size == chorus_count and every chorus in result { chorus.size == beats.size }
 
@@ -31,7 +33,9 @@ pub fn plan(beats: [Beat], chorus_count: Count) -> List<List<Note>> {
     }
   }
 
+  var rng = random.new(seed)
   contexts = scale.contexts(beats)
+  aims = contour.draw(beats.size * chorus_count, edit rng)
   var choruses = List.filled(chorus_count, List<Note>())
   for index in reverse 0..chorus_count {
     invariant choruses.size == chorus_count
@@ -42,7 +46,12 @@ pub fn plan(beats: [Beat], chorus_count: Count) -> List<List<Note>> {
       }
     }
 
-    choruses[index] = plan_chorus(beats, contexts, chorus_after(choruses, index))
+    following = chorus_after(choruses, index)
+    wishes = List.filled_by(
+      beats.size,
+      at => taste.wish(beats, at, following.is_empty(), aims[index * beats.size + at]),
+    )
+    choruses[index] = plan_chorus(beats, contexts, wishes, following)
   }
 
   choruses
@@ -52,7 +61,12 @@ pub fn chorus_after(choruses: [List<Note>], index: Size) -> [Note] {
   if index + 1 < choruses.size { choruses[index + 1][..] } else { [] }
 }
 
-fn plan_chorus(beats: [Beat], contexts: [Context], following: [Note]) -> List<Note> {
+fn plan_chorus(
+  beats: [Beat],
+  contexts: [Context],
+  wishes: [Wish],
+  following: [Note],
+) -> List<Note> {
   proved require contexts.size == beats.size
     and every at, beat in beats { contexts[at].beat == beat }
   claim result.size == beats.size
@@ -67,11 +81,7 @@ fn plan_chorus(beats: [Beat], contexts: [Context], following: [Note]) -> List<No
 
     if at + 1 == beats.size or (at + 1) % stretch_size == 0 {
       first = at - at % stretch_size
-      wishes = List.filled_by(
-        at + 1 - first,
-        index => taste.wish(beats, first + index, following.is_empty()),
-      )
-      routes = route.search(contexts, first, wishes)
+      routes = route.search(contexts, first, wishes[first..at + 1])
     }
 
     next_beat = beats.get(at + 1) else beats[0]

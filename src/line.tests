@@ -37,8 +37,13 @@ fn chart_text(bars: SampleChart) -> Text {
     .join(" | ")
 }
 
-test "any chart gets a line that keeps the rules" (bars: SampleChart, chorus_count: Few) {
-  notes = plan(form.beats(chart.parse(chart_text(bars))), chorus_count).flat_map(chorus => chorus)
+test "any chart gets a line that keeps the rules" (
+  bars: SampleChart,
+  chorus_count: Few,
+  seed: Int,
+) {
+  notes =
+    plan(form.beats(chart.parse(chart_text(bars))), chorus_count, seed).flat_map(chorus => chorus)
   var at = 0
   for _ in 0..chorus_count {
     for change in bars.flat_map(bar => bar) {
@@ -68,7 +73,7 @@ fn perform(text: Str) -> Performance {
   beats = form.beats(chart.parse(text))
   Performance {
     beats: beats + beats + beats + beats,
-    notes: plan(beats, 4).flat_map(chorus => chorus),
+    notes: plan(beats, 4, each(1, 2)).flat_map(chorus => chorus),
   }
 }
 
@@ -103,4 +108,18 @@ test "it steers into most chords by step, and lands on most of their roots" {
       and line.notes[at + 1].job is :chord_note(:root) | :bass_note
   ) * 10 >= starts * 7
   expect line.notes[0].job == :chord_note(:root) and line.notes.last()?.job == :chord_note(:root)
+}
+
+test "it makes long climbs and descents, even when the chord stands still" {
+  line = perform(each(blues, standard, "|: Dm7 :| x12"))
+  heights = line.notes.chunks(4).map(bar => bar.sum(note => note.pitch) / 4)
+  var climbs = 0, descents = 0
+  for at in 3..heights.size {
+    four_bars = heights[at - 3..at + 1]
+    if (heights[at] - heights[at - 3]).abs() < 9 { continue }
+    if four_bars.is_sorted() { climbs += 1 }
+    if four_bars.reversed().is_sorted() { descents += 1 }
+  }
+
+  expect climbs >= 3 and descents >= 3
 }

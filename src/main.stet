@@ -11,9 +11,12 @@ import ./listing
 data Options {
   chart: cli.FileOrDash?,  // the chord chart, or else standard input
   choruses: Count = 3,     // how many trips through the tune
+  seed: Int = 1,           // another number gives another line
 }
 
-Options is cli.Cli { chart as "CHART", choruses as "-c --choruses N" }
+Options is cli.Cli {
+  chart as "CHART", choruses as "-c --choruses N", seed as "-s --seed N"
+}
 
 type Failure { exit_code: u8, message: Text }
 
@@ -33,7 +36,7 @@ fn read_chart(path: Path?) -> List<form.Section> {
 
 fn run(options: Options) {
   beats = form.beats(read_chart(options.chart?.path()))
-  choruses = line.plan(beats, options.choruses)
+  choruses = line.plan(beats, options.choruses, options.seed)
   io.with_stdout(
     add => for index in 0..choruses.size { add(listing.chorus_text(beats, choruses, index)) }
   ) catch e {

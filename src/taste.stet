@@ -1,7 +1,8 @@
 // What makes one allowed line better than another. Each fault has a cost, and the costs add up.
 // Nothing here can break a rule, so these numbers are free to be tuned.
+import ./contour { Aim }
 import ./form { Beat }
-import ./note { Note }
+import ./note { Job, Note }
 import ./pitch { Pitch }
 
 // How much the listener needs to hear the root on a beat.
@@ -13,9 +14,9 @@ pub table Weight | third: F64 | fifth: F64 | other: F64 {
 }
 
 // All that taste asks of one beat.
-pub data Wish { weight: Weight, is_strong: Bool, leads_to_chord: Bool }
+pub data Wish { weight: Weight, is_strong: Bool, leads_to_chord: Bool, aim: Aim }
 
-pub fn wish(beats: [Beat], at: Size, is_last_chorus: Bool) -> Wish {
+pub fn wish(beats: [Beat], at: Size, is_last_chorus: Bool, aim: Aim) -> Wish {
   beat = beats[at]
   weight: Weight = if at == 0 or (is_last_chorus and at + 1 == beats.size) {
     :top_or_end
@@ -31,12 +32,18 @@ pub fn wish(beats: [Beat], at: Size, is_last_chorus: Bool) -> Wish {
     weight,
     is_strong: beat.number % 2 == 1 and beat.number < beat.meter,
     leads_to_chord: beats[(at + 1) % beats.size].starts_chord,
+    aim,
   }
 }
 
 pub fn Wish.note_cost(self, note: Note) -> F64 {
+  stray = F64(note.pitch) - @aim.height
+  @job_cost(note.job) + 0.025 * stray * stray
+}
+
+fn Wish.job_cost(self, job: Job) -> F64 {
   off_the_chord = if @is_strong { 0.5 } else { 0.0 }
-  match note.job {
+  match job {
     :bass_note | :chord_note(:root) => 0.0
     :chord_note(:three | :flat_three) => @weight.third
     :chord_note(:five | :flat_five) => @weight.fifth
@@ -68,7 +75,10 @@ table arrival_cost(rise: Int) -> F64 {
 
 pub fn Wish.move_cost(self, from: Pitch, to: Pitch) -> F64 {
   rise = to - from
-  interval_cost(rise.abs()) + if @leads_to_chord { arrival_cost(rise) } else { 0.0 }
+  against_the_slope = if (rise > 0) == @aim.is_climbing { 0.0 } else { 0.4 }
+  interval_cost(rise.abs())
+    + against_the_slope
+    + if @leads_to_chord { arrival_cost(rise) } else { 0.0 }
 }
 
 // The cost of the shape that three notes make.

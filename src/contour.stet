@@ -1,0 +1,44 @@
+// The long shape of the line: climbs and descents of a few bars each, which pay no heed to where a
+// chorus ends. The line is drawn toward this shape, as far as the chords let it.
+import random { Rng }
+import ./pitch { Pitch }
+
+pub data Aim { height: F64, is_climbing: Bool }
+
+const shortest_slope = 10  // in beats
+const longest_slope = 26
+
+// Most summits are in the middle of the range, since the top of the neck is thin to live in.
+fn summit(edit rng: Rng) -> Pitch {
+  if rng.chance(0.35) { rng.between(51, 55) } else { rng.between(45, 50) }
+}
+
+fn valley(edit rng: Rng) -> Pitch { rng.between(pitch.lowest, 34) }
+
+// Returns an aim for each beat.
+pub fn draw(beat_count: Size, edit rng: Rng) -> List<Aim> {
+  var aims = List<Aim>(), from: Pitch = rng.between(33, 43), is_climbing = from < 39
+  while aims.size < beat_count {
+    to = if is_climbing { summit(edit rng) } else { valley(edit rng) }
+    length = rng.between(shortest_slope, longest_slope)
+    for step in 0..length {
+      aims.push(Aim { height: F64(from) + F64((to - from) * step) / F64(length), is_climbing })
+    }
+
+    from = to
+    is_climbing = not is_climbing
+  }
+
+  aims.truncate(beat_count)
+  aims
+}
+
+test "the shape has no jumps, and moves the way that it says" (seed: u32, beat_count: u8) {
+  var rng = random.new(seed)
+  aims = draw(beat_count, edit rng)
+  expect aims.size == beat_count
+  for at in 1..aims.size {
+    rise = aims[at].height - aims[at - 1].height
+    expect rise.abs() < 3.0 and (rise > 0.0) == aims[at - 1].is_climbing
+  }
+}
