@@ -5,8 +5,10 @@ import ./pitch { Pitch }
 
 pub data Aim { height: F64, is_climbing: Bool }
 
-const shortest_slope = 10  // in beats
-const longest_slope = 26
+// A slope takes about a beat for each half step. Any gentler, and the line zigzags along it.
+fn slope_length(half_steps: Int, edit rng: Rng) -> Int {
+  (half_steps * rng.between(70, 130)).ceil_div(100)
+}
 
 // Most summits are in the middle of the range, since the top of the neck is thin to live in.
 fn summit(edit rng: Rng) -> Pitch {
@@ -20,7 +22,7 @@ pub fn draw(beat_count: Size, edit rng: Rng) -> List<Aim> {
   var aims = List<Aim>(), from: Pitch = rng.between(33, 43), is_climbing = from < 39
   while aims.size < beat_count {
     to = if is_climbing { summit(edit rng) } else { valley(edit rng) }
-    length = rng.between(shortest_slope, longest_slope)
+    length = slope_length((to - from).abs(), edit rng)
     for step in 0..length {
       aims.push(Aim { height: F64(from) + F64((to - from) * step) / F64(length), is_climbing })
     }

@@ -21,6 +21,13 @@ spec fn is_played_well(beats: [Beat], chorus: [Note], following: [Note], at: Int
   begins_well(beat, note.pitch) and does_its_job(beat, note, next_beat, next?.pitch)
 }
 
+// A bar's second beat, or its only one, is never the same note in two choruses running.
+spec fn is_fresh(beats: [Beat], chorus: [Note], following: [Note], at: Int) -> Bool {
+  beat = beats.get(at) else return false
+  is_fork = if beat.meter == 1 { beat.number == 1 } else { beat.number == 2 }
+  not is_fork or chorus.get(at)?.pitch != following.get(at)?.pitch
+}
+
 // Returns each chorus's notes. The same seed always gives the same line.
 pub fn plan(beats: [Beat], chorus_count: Count, seed: Int) -> List<List<Note>> {
   // Every chorus has one note for each beat.
@@ -33,6 +40,11 @@ pub fn plan(beats: [Beat], chorus_count: Count, seed: Int) -> List<List<Note>> {
     }
   }
 
+  // No bar takes the same route as it did one chorus earlier.
+  claim every index, chorus in result {
+    every at in 0..beats.size { is_fresh(beats, chorus, chorus_after(result, index), at) }
+  }
+
   var rng = random.new(seed)
   contexts = scale.contexts(beats)
   aims = contour.draw(beats.size * chorus_count, edit rng)
@@ -43,15 +55,12 @@ pub fn plan(beats: [Beat], chorus_count: Count, seed: Int) -> List<List<Note>> {
     invariant every done in index..chorus_count {
       every at in 0..beats.size {
         is_played_well(beats, choruses[done], chorus_after(choruses, done), at)
+          and is_fresh(beats, choruses[done], chorus_after(choruses, done), at)
       }
     }
 
-    following = chorus_after(choruses, index)
-    wishes = List.filled_by(
-      beats.size,
-      at => taste.wish(beats, at, following.is_empty(), aims[index * beats.size + at]),
-    )
-    choruses[index] = plan_chorus(beats, contexts, wishes, following)
+    wishes = taste.wishes(beats, aims[index * beats.size..], choruses[index + 1..], edit rng)
+    choruses[index] = plan_chorus(beats, contexts, wishes, chorus_after(choruses, index))
   }
 
   choruses
@@ -71,23 +80,26 @@ fn plan_chorus(
     and every at, beat in beats { contexts[at].beat == beat }
   claim result.size == beats.size
   claim every at in 0..beats.size { is_played_well(beats, result, following, at) }
+  claim every at in 0..beats.size { is_fresh(beats, result, following, at) }
 
   // Each of these notes is replaced before it's read.
   var chorus = List.filled(beats.size, Note { pitch: pitch.lowest, job: :bass_note })
-  var routes = route.search(contexts, 0, [])
+  var routes = route.search(contexts, following, 0, [])
   for at in reverse 0..beats.size {
     invariant chorus.size == beats.size
     invariant every done in at..beats.size { is_played_well(beats, chorus, following, done) }
+    invariant every done in at..beats.size { is_fresh(beats, chorus, following, done) }
 
     if at + 1 == beats.size or (at + 1) % stretch_size == 0 {
       first = at - at % stretch_size
-      routes = route.search(contexts, first, wishes[first..at + 1])
+      routes = route.search(contexts, following, first, wishes[first..at + 1])
     }
 
     next_beat = beats.get(at + 1) else beats[0]
     next = note_at(chorus, following, at + 1)
     after_next = note_at(chorus, following, at + 2)
-    options = note.options(contexts[at], next_beat, next?.pitch, none)
+    avoid = note.pitch_to_avoid(beats[at], following, at)
+    options = note.options(contexts[at], next_beat, next?.pitch, avoid)
     chorus[at] = options.min_by(option => routes.cost(at, option, next, after_next))
       else panic("every beat has an option")
   }

@@ -123,3 +123,33 @@ test "it makes long climbs and descents, even when the chord stands still" {
 
   expect climbs >= 3 and descents >= 3
 }
+
+test "no bar is played as it was one chorus earlier" (bars: SampleChart, seed: Int) {
+  choruses = plan(form.beats(chart.parse(chart_text(bars))), 3, seed)
+  pitches = choruses.map(chorus => chorus.map(note => note.pitch))
+  var start = 0
+  for bar in bars {
+    end = start + bar.sum(change => change.beats)
+    expect pitches[0][start..end] != pitches[1][start..end]
+    expect pitches[1][start..end] != pitches[2][start..end]
+    start = end
+  }
+}
+
+test "any two choruses differ in many of their notes, and not only by octaves" {
+  choruses = plan(form.beats(chart.parse(each(blues, standard, waltz))), 8, 1)
+  for later in 1..choruses.size {
+    for earlier in 0..later {
+      changed = List.filled_by(
+        choruses[0].size,
+        at => choruses[later][at].pitch - choruses[earlier][at].pitch,
+      )
+      expect changed.count(distance => distance % 12 != 0) * 4 >= changed.size
+    }
+  }
+}
+
+test "a seed repeats its line, and another seed gives another" {
+  beats = form.beats(chart.parse(blues))
+  expect plan(beats, 2, 7) == plan(beats, 2, 7) and plan(beats, 2, 7) != plan(beats, 2, 8)
+}

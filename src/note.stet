@@ -83,6 +83,12 @@ pub fn job_of(here: Context, pitch: Pitch, next_beat: Beat, next: Pitch?) -> Job
   :scale_step(try step)
 }
 
+// Each bar has to part from the same bar in the `following` chorus on its second beat, if not
+// before. A bar of one beat does so on that one.
+pub fn pitch_to_avoid(beat: Beat, following: [Note], at: Int) -> Pitch? {
+  if beat.number == min(2, beat.meter) { following.get(at)?.pitch } else { none }
+}
+
 // Lists every note that the beat allows on the way to `next`, apart from the pitch to `avoid`.
 pub fn options(here: Context, next_beat: Beat, next: Pitch?, avoid: Pitch?) -> List<Note> {
   claim every note in result {

@@ -13,12 +13,18 @@ type Grid = [[F64; pitch_count]; pitch_count]
 pub type Routes { first: Size, wishes: List<Wish>, grids: List<Grid> }
 
 // Searches the beats from `first` on, which have one wish each.
-pub fn search(contexts: [Context], first: Size, take wishes: List<Wish>) -> Routes {
+pub fn search(
+  contexts: [Context],
+  following: [Note],
+  first: Size,
+  take wishes: List<Wish>,
+) -> Routes {
   var routes = Routes { first, wishes, grids: [] }
   for at in first..first + routes.wishes.size - 1 {
     var grid: Grid = [[F64.infinity(); pitch_count]; pitch_count]
+    avoid = note.pitch_to_avoid(contexts[at].beat, following, at)
     for next in pitch.lowest..=pitch.highest {
-      for option in note.options(contexts[at], contexts[at + 1].beat, Pitch(next), none) {
+      for option in note.options(contexts[at], contexts[at + 1].beat, Pitch(next), avoid) {
         grid[next - pitch.lowest][option.pitch - pitch.lowest] =
           routes.cost_through(at, option, Pitch(next))
       }

@@ -1,44 +1,72 @@
 // What makes one allowed line better than another. Each fault has a cost, and the costs add up.
 // Nothing here can break a rule, so these numbers are free to be tuned.
+import random { Rng }
 import ./contour { Aim }
 import ./form { Beat }
 import ./note { Job, Note }
-import ./pitch { Pitch }
+import ./pitch { Pitch, class_of }
 
 // How much the listener needs to hear the root on a beat.
 pub table Weight | third: F64 | fifth: F64 | other: F64 {
   passing        | 0.0        | 0.0        | 0.1
   held_chord     | 0.3        | 0.2        | 2.0
-  new_chord      | 4.5        | 5.5        | 9.0
+  new_chord      | 7.0        | 8.0        | 13.0
   top_or_end     | 50.0       | 50.0       | 50.0
 }
 
+// The way that the player feels like walking, which changes from bar to bar.
+pub table Mood | scale_step: F64 | approach: F64 | skip: F64 {
+  stepwise     | -0.3            | 0.7           | 0.3
+  outlining    | 0.4             | 0.4           | -0.6
+  chromatic    | 0.1             | -0.3          | 0.1
+}
+
+// How many of the later choruses a chorus tries not to copy.
+const memory = 8
+
 // All that taste asks of one beat.
-pub data Wish { weight: Weight, is_strong: Bool, leads_to_chord: Bool, aim: Aim }
+pub data Wish {
+  weight: Weight,
+  is_strong: Bool,
+  leads_to_chord: Bool,
+  aim: Aim,
+  mood: Mood,
+  whims: [F64; 12],  // a cost for each pitch class, from chance and from what other choruses play
+}
 
-pub fn wish(beats: [Beat], at: Size, is_last_chorus: Bool, aim: Aim) -> Wish {
-  beat = beats[at]
-  weight: Weight = if at == 0 or (is_last_chorus and at + 1 == beats.size) {
-    :top_or_end
-  } else if beat.chord.symbol != beats[at - 1].chord.symbol {
-    :new_chord
-  } else if beat.starts_chord {
-    :held_chord
-  } else {
-    :passing
+// `later` has the choruses after this one, which are planned already.
+pub fn wishes(beats: [Beat], aims: [Aim], later: [List<Note>], edit rng: Rng) -> List<Wish> {
+  var all = List<Wish>(), mood = Mood.stepwise
+  for at, beat in beats {
+    if beat.number == 1 { mood = Mood.all[rng.below(Mood.all.size)] }
+    var whims = [0.0; 12]
+    for edit whim in whims { whim = 0.7 * rng.float() }
+    for distance, chorus in later.first_items(memory) {
+      whims[class_of(chorus[at].pitch)] += 3.0 / F64(distance + 3)
+    }
+
+    all.push(Wish {
+      weight: weight(beats, at, is_last_chorus: later.is_empty()),
+      is_strong: beat.number % 2 == 1 and beat.number < beat.meter,
+      leads_to_chord: beats[(at + 1) % beats.size].starts_chord,
+      aim: aims[at],
+      mood,
+      whims,
+    })
   }
 
-  Wish {
-    weight,
-    is_strong: beat.number % 2 == 1 and beat.number < beat.meter,
-    leads_to_chord: beats[(at + 1) % beats.size].starts_chord,
-    aim,
-  }
+  all
+}
+
+fn weight(beats: [Beat], at: Size, is_last_chorus: Bool) -> Weight {
+  if at == 0 or (is_last_chorus and at + 1 == beats.size) { return :top_or_end }
+  if beats[at].chord.symbol != beats[at - 1].chord.symbol { return :new_chord }
+  if beats[at].starts_chord { :held_chord } else { :passing }
 }
 
 pub fn Wish.note_cost(self, note: Note) -> F64 {
   stray = F64(note.pitch) - @aim.height
-  @job_cost(note.job) + 0.025 * stray * stray
+  @job_cost(note.job) + @whims[class_of(note.pitch)] + 0.04 * stray * stray
 }
 
 fn Wish.job_cost(self, job: Job) -> F64 {
@@ -48,8 +76,8 @@ fn Wish.job_cost(self, job: Job) -> F64 {
     :chord_note(:three | :flat_three) => @weight.third
     :chord_note(:five | :flat_five) => @weight.fifth
     :chord_note(_) => @weight.other
-    :scale_step(_) => off_the_chord
-    :approach(_) => off_the_chord + if @leads_to_chord { 0.3 } else { 0.7 }
+    :scale_step(_) => off_the_chord + @mood.scale_step
+    :approach(_) => off_the_chord + @mood.approach + if @leads_to_chord { 0.3 } else { 0.8 }
   }
 }
 
@@ -75,8 +103,10 @@ table arrival_cost(rise: Int) -> F64 {
 
 pub fn Wish.move_cost(self, from: Pitch, to: Pitch) -> F64 {
   rise = to - from
-  against_the_slope = if (rise > 0) == @aim.is_climbing { 0.0 } else { 0.4 }
+  against_the_slope = if (rise > 0) == @aim.is_climbing { 0.0 } else { 0.6 }
+  skip = if rise.abs() > 2 { @mood.skip } else { 0.0 }
   interval_cost(rise.abs())
+    + skip
     + against_the_slope
     + if @leads_to_chord { arrival_cost(rise) } else { 0.0 }
 }
