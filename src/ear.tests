@@ -1,0 +1,39 @@
+// Listens to a WAV file, knowing nothing of how it was made.
+import math { tau }
+
+// Checks the header against the file, and returns the samples.
+pub fn samples(file: [u8]) -> List<F64> {
+  expect file[..4] == "RIFF".bytes
+    and file[8..16] == "WAVEfmt ".bytes
+    and file[36..40] == "data".bytes
+  expect file.le32(4) == u32(file.size - 8) and file.le32(40) == u32(file.size - 44)
+  expect file[16..24] == [16, 0, 0, 0, 1, 0, 1, 0] and file[32..36] == [2, 0, 16, 0]
+  expect file.le32(24) == 44_100 and file.le32(28) == 88_200
+  List.filled_by((file.size - 44) / 2, at => F64(i16.wrap(file.load_le16(44 + 2 * at))) / 32768.0)
+}
+
+pub fn peak(sound: [F64]) -> F64 {
+  var most = 0.0
+  for sample in sound { most = max(most, sample.abs()) }
+  most
+}
+
+// The power at one frequency, by the Goertzel algorithm. The bass needs only every 16th sample.
+fn power_at(sound: [F64], hertz: F64) -> F64 {
+  pull = 2.0 * (tau * hertz * 16.0 / 44_100.0).cos()
+  var last = 0.0, before = 0.0
+  for at in 0..sound.size by 16 {
+    now = sound[at] + pull * last - before
+    before = last
+    last = now
+  }
+
+  last * last + before * before - pull * last * before
+}
+
+// The strongest pitch, as a MIDI number, from well below the bass's range to well above it.
+pub fn pitch_of(sound: [F64]) -> Int {
+  pitches = List.filled_by(50, at => 20 + at)
+  pitches.max_by(pitch => power_at(sound, 55.0 * F64(2.0).pow(F64(pitch - 33) / 12.0)))
+    else panic("there are pitches")
+}

@@ -1,0 +1,58 @@
+// Makes the sound of each instrument, as one stroke that peaks at 1 and dies away.
+import math { pi, tau }
+import random
+import ./pitch { Pitch }
+import ./wav { sample_rate }
+
+fn silence(seconds: F64) -> List<F64> {
+  List.filled((seconds * F64(sample_rate)).to_int() else panic("a stroke is short"), 0.0)
+}
+
+// Adds a sine wave that falls to 1/e of its level in `decay` seconds.
+fn add_partial(edit sound: [F64], hertz: F64, level: F64, decay: F64) {
+  // Each sample follows from the two before it, which is much quicker than a sine and a power.
+  angle = tau * hertz / F64(sample_rate)
+  fall = (-1.0 / (decay * F64(sample_rate))).exp()
+  pull = 2.0 * fall * angle.cos()
+  var now = 0.0, next = level * fall * angle.sin()
+  for edit sample in sound {
+    sample += now
+    after = pull * next - fall * fall * now
+    now = next
+    next = after
+  }
+}
+
+fn normalize(edit sound: [F64]) {
+  var peak = 0.0
+  for sample in sound { peak = max(peak, sample.abs()) }
+  for edit sample in sound { sample /= peak }
+}
+
+// A string that's plucked near the end of the fingerboard. Its overtones die sooner than its
+// fundamental, and they're what lets a small speaker carry the note.
+pub fn bass(pitch: Pitch) -> List<F64> {
+  hertz = 440.0 * F64(2.0).pow(F64(pitch - 69) / 12.0)
+  var sound = silence(3.0), rng = random.new(pitch)
+  for harmonic in 1..=24 {
+    n = F64(harmonic)
+    stiffness = (1.0 + 0.0001 * (n * n - 1.0)).sqrt()
+    level = (pi * n * 0.21).sin() / n.pow(1.25)
+    add_partial(
+      edit sound,
+      hertz * n * stiffness,
+      level,
+      decay: 1.0 / (1.0 + 0.5 * n + hertz * n / 110.0),
+    )
+  }
+
+  // The finger's thump is a handful of the body's resonances, which are gone almost at once.
+  for _ in 0..12 {
+    add_partial(edit sound, 90.0 + 900.0 * rng.float(), 0.04 * rng.normal(), decay: 0.012)
+  }
+
+  attack = sample_rate * 3 / 1000
+  for at in 0..attack { sound[at] *= F64(at) / F64(attack) }
+  normalize(edit sound)
+  sound
+}
