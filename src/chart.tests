@@ -166,6 +166,7 @@ test "a longer chart is too" (words: List<Word>) {
       whole = kept + [word] + tail
       sections = parse(whole.map(other => other.text).join(" ")) catch _ { continue }
       expect form.unfold(sections).map(bar => bar.number) == follow_with_finger(whole)
+      expect form.beat_count(sections) == form.beats(sections).size
       kept.push(word)
       break
     }

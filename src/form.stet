@@ -110,3 +110,13 @@ pub fn beats(sections: [Section]) -> List<Beat> {
   for bar in unfold(sections) { all.append(bar.beats()) }
   all
 }
+
+fn length(bars: [Bar]) -> i128 { bars.sum(bar => i128(bar.meter)) }
+
+// Counts a chorus's beats without listing them, since a few repeat signs can ask for billions.
+pub fn beat_count(sections: [Section]) -> i128 {
+  sections.sum(
+    section => length(section.body) * section.times
+      + section.endings.sum(ending => length(ending.bars) * ending.passes.size)
+  )
+}

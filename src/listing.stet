@@ -69,6 +69,11 @@ fn Layout.row(self, bar: Str, beat: Str, chord: Str, note: Str, picture: Str, jo
   "{bar.pad_start(@bar_width)} {beat.pad_start(4)}  {chord.pad_end(@chord_width)}  {note.pad_end(4)}  {picture}  {job}\n"
 }
 
+pub fn heading(beats: [Beat], chorus_count: Int, tempo: Int, seed: Int) -> Text {
+  bars = beats.count(beat => beat.number == 1).with_noun("bar", "bars")
+  "{chorus_count.with_noun("chorus", "choruses")} of {bars} at tempo {tempo}, with seed {seed}\n"
+}
+
 // Lists one chorus. Bars have the numbers of their places in the written chart.
 pub fn chorus_text(beats: [Beat], choruses: [List<Note>], index: Size) -> Text {
   var layout = Layout { bar_width: "bar".size, chord_width: "chord".size }

@@ -1,4 +1,4 @@
-// The command: reads a chart, plans a bass line for it and prints the listing.
+// The command: reads a chart, plans a bass line for it, saves the track and prints the listing.
 import cli
 import io
 import system
@@ -6,16 +6,23 @@ import ./chart
 import ./form { Count }
 import ./line
 import ./listing
+import ./track { Tempo }
 
-// Walks a bass line under a chord chart, and explains each note.
+// Walks a bass line under a chord chart, saves it as a WAV file, and explains each note.
 data Options {
   chart: cli.FileOrDash?,  // the chord chart, or else standard input
+  out: cli.File?,          // where to save the track, or else practice.wav
+  tempo: Tempo = 120,      // beats a minute
   choruses: Count = 3,     // how many trips through the tune
   seed: Int = 1,           // another number gives another line
 }
 
 Options is cli.Cli {
-  chart as "CHART", choruses as "-c --choruses N", seed as "-s --seed N"
+  chart as "CHART",
+  out as "-o --out FILE",
+  tempo as "-t --tempo BPM",
+  choruses as "-c --choruses N",
+  seed as "-s --seed N"
 }
 
 type Failure { exit_code: u8, message: Text }
@@ -34,12 +41,34 @@ fn read_chart(path: Path?) -> List<form.Section> {
   }
 }
 
+fn check_length(sections: [form.Section], choruses: Count, tempo: Tempo) {
+  beat_count = Count.of(form.beat_count(sections) * choruses)
+  if beat_count is some(count) and track.sample_count(count, tempo) is not none { return }
+  fail bad_input("the track would be over 13 and a half hours, which is too long for a WAV file")
+}
+
 fn run(options: Options) {
-  beats = form.beats(read_chart(options.chart?.path()))
+  source = options.chart?.path()
+  out: Path = options.out?.path() else "practice.wav"
+  sections = read_chart(source)
+  if source is some(path) and (io.is_same_file(path, out) catch e { fail lost_output("{e}") }) {
+    fail bad_input("the track would overwrite the chart")
+  }
+
+  check_length(sections, options.choruses, options.tempo)
+  beats = form.beats(sections)
   choruses = line.plan(beats, options.choruses, options.seed)
-  io.with_stdout(
-    add => for index in 0..choruses.size { add(listing.chorus_text(beats, choruses, index)) }
-  ) catch e {
+
+  // The track comes first, so that it's saved even if nobody reads the listing to its end.
+  notes = choruses.flat_map(chorus => chorus)
+  io.save_with(out, add => track.write(notes, options.tempo, add)) catch e {
+    fail lost_output("the track wasn't saved: {e}")
+  }
+
+  io.with_stdout(add => {
+    add(listing.heading(beats, options.choruses, options.tempo, options.seed))
+    for index in 0..choruses.size { add(listing.chorus_text(beats, choruses, index)) }
+  }) catch e {
     fail lost_output("the listing is incomplete: {e}")
   }
 }

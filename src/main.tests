@@ -1,5 +1,8 @@
 // These tests run the real main on a simulated machine.
-import server/scenarios { CommandResult, run_command, start_command }
+import server/scenarios {
+  CommandResult, check_all_or_nothing, read_file, read_file_bytes, run_command, start_command,
+}
+import ./ear
 
 const tune = "|: Dm7 G7 |1. C A7 :|2. C\n"
 
@@ -7,18 +10,22 @@ fn with_tool(scene: fn()) {
   scenarios.run(main, autostart: false, files: [("tune", tune)], scene)
 }
 
+fn beat_rows(text: Str) -> List<Str> {
+  text.lines().filter(row => row.size > 8 and row[7].is_digit() and row[0] == ' ')
+}
+
 // The listing's chord column, for the beats that start a chord.
 fn chords_in(text: Str) -> Text {
-  rows = text.lines().filter(row => row.size > 8 and row[7].is_digit() and row[0] == ' ')
-  rows.map(row => row[10..15].trim()).filter(symbol => not symbol.is_empty()).join(" ")
+  beat_rows(text).map(row => row[10..15].trim()).filter(symbol => not symbol.is_empty()).join(" ")
 }
 
 test "every chorus follows the chart, from a file or from standard input" with scenarios {
   with_tool(() => {
-    result = run_command("tune -c 2")
+    result = run_command("tune -c 2 -t 600")
     expect result.exit_code == 0 and result.stderr == ""
+    expect result.stdout.starts_with("2 choruses of 4 bars at tempo 600, with seed 1\n")
     expect chords_in(result.stdout) == "Dm7 G7 C A7 Dm7 G7 C Dm7 G7 C A7 Dm7 G7 C"
-    expect run_command("--choruses 2", input: tune) == result
+    expect run_command("--choruses 2 --tempo 600", input: tune) == result
   })
 }
 
@@ -30,7 +37,8 @@ test "each kind of mistake has its message and exit code" with scenarios {
       == CommandResult { exit_code: 1, stderr: "walkbass: the chart isn't UTF-8 text\n" }
     expect run_command("x")
       == CommandResult { exit_code: 2, stderr: "walkbass: \"x\": no such file or folder\n" }
-    expect run_command("tune -c 0").exit_code == 2
+    expect run_command(each("tune -c 0", "tune -t 0", "tune -t 1001")).exit_code == 2
+    expect read_file_bytes("practice.wav") is none
   })
 }
 
@@ -40,4 +48,52 @@ test "a reader that goes away ends the tool with 141" with scenarios {
     process.close_output()
     expect process.wait_for_exit(1m) == 141
   })
+}
+
+// The MIDI number of a row's note, such as Bb1.
+fn pitch_in(row: Str) -> Int {
+  name = row[17..21].trim()
+  letter = "C.D.EF.G.A.B".find(name[0]) else panic("a row has a note")
+  octave = Int(name[name.size - 1] - '0')
+  12 * (octave + 1) + letter + name.count("#") - name.count("b")
+}
+
+test "the track plays the notes that the listing names" with scenarios {
+  with_tool(() => {
+    rows = beat_rows(
+      run_command("-c 2 -t 105 -o take.wav", input: "Abm7 Db7/Cb | 3/4 F#dim7 | B7alt").stdout
+    )
+    sound = ear.samples(read_file_bytes("take.wav") else panic("the track is saved"))
+    expect rows.size == 20 and sound.size == 20 * 25_200 + 88_200
+    for at, row in rows {
+      expect ear.pitch_of(sound[at * 25_200..(at + 1) * 25_200]) == pitch_in(row)
+    }
+  })
+}
+
+test "the track never replaces the chart" with scenarios {
+  with_tool(() => {
+    expect run_command("tune -o ./tune")
+      == CommandResult { exit_code: 2, stderr: "walkbass: the track would overwrite the chart\n" }
+    expect read_file("tune") == tune
+  })
+}
+
+test "a track that no WAV file could hold is refused at once" with scenarios {
+  with_tool(() => {
+    result = run_command("-t 1 -c 1000000", input: each("C", "1000000/4 C :| x1000000"))
+    expect result.exit_code == 2 and result.stderr.contains("too long for a WAV file")
+  })
+}
+
+test "a track that can't be saved is reported, and has no listing" with scenarios {
+  with_tool(() => {
+    result = run_command("tune -o missing/take.wav")
+    expect result.exit_code == 3 and result.stdout == ""
+    expect result.stderr.starts_with("walkbass: the track wasn't saved: ")
+  })
+}
+
+test "whatever fails, the track is whole or isn't there" with scenarios {
+  with_tool(() => check_all_or_nothing("-c 1 -t 1000", input: "1/4 C"))
 }

@@ -1,7 +1,7 @@
 // Plays the line as sound, a beat at a time, so that a long track takes little memory.
 import ./form { Count }
 import ./note { Note }
-import ./pitch
+import ./pitch { Pitch }
 import ./voices
 import ./wav { SampleCount, sample_rate }
 
@@ -51,14 +51,13 @@ fn Mixer.advance(edit self, count: Size) -> List<u8> {
 pub fn write<E>(notes: [Note], tempo: Tempo, add: fn([u8]) fails E) {
   add(wav.header(sample_count(notes.size, tempo) else panic("the track fits a WAV file")))
 
-  strings = List.filled_by(pitch.highest - pitch.lowest + 1, at => voices.bass(pitch.lowest + at))
-  var mixer = Mixer {}
+  var mixer = Mixer {}, plucks = Map<Pitch, List<F64>>()
   for at, note in notes {
     length = beat_start(u32(at + 1), tempo) - beat_start(u32(at), tempo)
 
     // A string is damped as the finger lands on it for the next note.
     held = if at + 1 == notes.size { length + ring_out - damping } else { length - damping * 3 / 4 }
-    mixer.play(strings[note.pitch - pitch.lowest], 0, held, 0.68)
+    mixer.play(plucks.get_or_insert_by(note.pitch, () => voices.bass(note.pitch)), 0, held, 0.68)
     add(mixer.advance(length))
   }
 

@@ -4,9 +4,11 @@ import random
 import ./pitch { Pitch }
 import ./wav { sample_rate }
 
-fn silence(seconds: F64) -> List<F64> {
-  List.filled((seconds * F64(sample_rate)).to_int() else panic("a stroke is short"), 0.0)
+fn samples_in(seconds: F64) -> Size {
+  (seconds * F64(sample_rate)).to_int() else panic("a stroke is short")
 }
+
+fn silence(seconds: F64) -> List<F64> { List.filled(samples_in(seconds), 0.0) }
 
 // Adds a sine wave that falls to 1/e of its level in `decay` seconds.
 fn add_partial(edit sound: [F64], hertz: F64, level: F64, decay: F64) {
@@ -15,7 +17,8 @@ fn add_partial(edit sound: [F64], hertz: F64, level: F64, decay: F64) {
   fall = (-1.0 / (decay * F64(sample_rate))).exp()
   pull = 2.0 * fall * angle.cos()
   var now = 0.0, next = level * fall * angle.sin()
-  for edit sample in sound {
+  audible = min(samples_in(9.0 * decay), sound.size)
+  for edit sample in sound[..audible] {
     sample += now
     after = pull * next - fall * fall * now
     now = next
@@ -51,7 +54,7 @@ pub fn bass(pitch: Pitch) -> List<F64> {
     add_partial(edit sound, 90.0 + 900.0 * rng.float(), 0.04 * rng.normal(), decay: 0.012)
   }
 
-  attack = sample_rate * 3 / 1000
+  attack = samples_in(0.003)
   for at in 0..attack { sound[at] *= F64(at) / F64(attack) }
   normalize(edit sound)
   sound
