@@ -37,3 +37,10 @@ pub fn pitch_of(sound: [F64]) -> Int {
   pitches.max_by(pitch => power_at(sound, 55.0 * F64(2.0).pow(F64(pitch - 33) / 12.0)))
     else panic("there are pitches")
 }
+
+// The mean step from one sample to the next, which a cymbal makes large and a bass doesn't.
+pub fn treble(sound: [F64]) -> F64 {
+  var total = 0.0
+  for at in 1..sound.size { total += (sound[at] - sound[at - 1]).abs() }
+  total / F64(sound.size)
+}

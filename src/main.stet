@@ -41,10 +41,12 @@ fn read_chart(path: Path?) -> List<form.Section> {
   }
 }
 
-fn check_length(sections: [form.Section], choruses: Count, tempo: Tempo) {
-  beat_count = Count.of(form.beat_count(sections) * choruses)
-  if beat_count is some(count) and track.sample_count(count, tempo) is not none { return }
-  fail bad_input("the track would be over 13 and a half hours, which is too long for a WAV file")
+// Returns none if the whole track wouldn't fit in a WAV file.
+fn chorus_beats(sections: [form.Section], choruses: Count, tempo: Tempo) -> List<form.Beat>? {
+  note_count = try Count.of(form.beat_count(sections) * choruses)
+  beats = form.beats(sections)
+  _ = try track.sample_count(beats, note_count, tempo)
+  beats
 }
 
 fn run(options: Options) {
@@ -55,13 +57,14 @@ fn run(options: Options) {
     fail bad_input("the track would overwrite the chart")
   }
 
-  check_length(sections, options.choruses, options.tempo)
-  beats = form.beats(sections)
+  beats = chorus_beats(sections, options.choruses, options.tempo) else fail bad_input(
+    "the track would be over 13 and a half hours, which is too long for a WAV file"
+  )
   choruses = line.plan(beats, options.choruses, options.seed)
 
   // The track comes first, so that it's saved even if nobody reads the listing to its end.
   notes = choruses.flat_map(chorus => chorus)
-  io.save_with(out, add => track.write(notes, options.tempo, add)) catch e {
+  io.save_with(out, add => track.write(beats, notes, options.tempo, add)) catch e {
     fail lost_output("the track wasn't saved: {e}")
   }
 

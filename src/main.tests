@@ -64,9 +64,9 @@ test "the track plays the notes that the listing names" with scenarios {
       run_command("-c 2 -t 105 -o take.wav", input: "Abm7 Db7/Cb | 3/4 F#dim7 | B7alt").stdout
     )
     sound = ear.samples(read_file_bytes("take.wav") else panic("the track is saved"))
-    expect rows.size == 20 and sound.size == 20 * 25_200 + 88_200
+    expect rows.size == 20 and sound.size == (4 + 20) * 25_200 + 88_200
     for at, row in rows {
-      expect ear.pitch_of(sound[at * 25_200..(at + 1) * 25_200]) == pitch_in(row)
+      expect ear.pitch_of(sound[(4 + at) * 25_200..][..25_200]) == pitch_in(row)
     }
   })
 }

@@ -1,5 +1,7 @@
-// Plays the line as sound, a beat at a time, so that a long track takes little memory.
-import ./form { Count }
+// Plays the line with a count-in and a swung ride cymbal. It works a beat at a time, so that a long
+// track takes little memory.
+import random { Rng }
+import ./form { Beat, Count }
 import ./note { Note }
 import ./pitch { Pitch }
 import ./voices
@@ -13,16 +15,23 @@ const ring_out = 2 * sample_rate  // after the last beat
 const damping = sample_rate / 50  // how long a sound takes to be stopped
 
 // Returns the sample on which a beat starts, counting both from 0.
-pub fn beat_start(beat: u32, tempo: Tempo) -> Size {
+fn beat_start(beat: u32, tempo: Tempo) -> Size {
   // However long the track, no beat is early or late by a whole sample.
   claim result * tempo <= beat * 60 * 44_100 < (result + 1) * tempo
 
   Int(beat) * samples_a_minute / tempo
 }
 
+fn beat_length(beat: Int, tempo: Tempo) -> Size {
+  beat_start(u32(beat + 1), tempo) - beat_start(u32(beat), tempo)
+}
+
+// The count-in is one bar long.
+fn count_in(beats: [Beat]) -> Count { beats[0].meter }
+
 // Returns none if the track is too long for a WAV file.
-pub fn sample_count(beat_count: Count, tempo: Tempo) -> SampleCount? {
-  SampleCount.of(beat_start(u32(beat_count), tempo) + ring_out)
+pub fn sample_count(beats: [Beat], note_count: Count, tempo: Tempo) -> SampleCount? {
+  SampleCount.of(beat_start(u32(count_in(beats) + note_count), tempo) + ring_out)
 }
 
 // Holds what's sounding, from the start of the current beat on.
@@ -47,17 +56,56 @@ fn Mixer.advance(edit self, count: Size) -> List<u8> {
   bytes
 }
 
-// Passes a whole WAV file to `add`, in pieces. The caller has checked that it isn't too long.
-pub fn write<E>(notes: [Note], tempo: Tempo, add: fn([u8]) fails E) {
-  add(wav.header(sample_count(notes.size, tempo) else panic("the track fits a WAV file")))
+type Ride { strokes: Map<Int, List<F64>> = Map(), rng: Rng }
 
-  var mixer = Mixer {}, plucks = Map<Pitch, List<F64>>()
+// A stroke is damped after a few beats, so that a fast tempo doesn't pile up into a roar.
+fn Ride.strike(edit self, edit mixer: Mixer, delay: Size, length: Size, level: F64) {
+  spot = @rng.below(4)
+  force = 0.85 + 0.15 * @rng.float()
+  mixer.play(@strokes.get_or_insert_by(spot, () => voices.ride(spot)), delay, length, level * force)
+}
+
+// How far through the beat the swung note comes. It's a triplet, which evens out at fast tempos.
+fn swing_percent(tempo: Tempo) -> Int { (76 - tempo / 16).clamp(56, 67) }
+
+// Passes a whole WAV file to `add`, in pieces. `notes` has a note for each of the `beats`, for any
+// number of choruses.
+pub fn write<E>(beats: [Beat], notes: [Note], tempo: Tempo, add: fn([u8]) fails E) {
+  add(
+    wav.header(
+      sample_count(beats, notes.size, tempo)
+        else panic("the caller has checked that the track fits")
+    )
+  )
+
+  var mixer = Mixer {}
+  sticks = voices.sticks()
+  for at in 0..count_in(beats) {
+    length = beat_length(at, tempo)
+    mixer.play(sticks, 0, length - damping, if at == 0 { 0.4 } else { 0.25 })
+    add(mixer.advance(length))
+  }
+
+  hi_hat = voices.hi_hat()
+  var ride = Ride { rng: random.new(0) }, plucks = Map<Pitch, List<F64>>()
   for at, note in notes {
-    length = beat_start(u32(at + 1), tempo) - beat_start(u32(at), tempo)
+    beat = beats[at % beats.size]
+    length = beat_length(count_in(beats) + at, tempo)
+    is_last = at + 1 == notes.size
 
     // A string is damped as the finger lands on it for the next note.
-    held = if at + 1 == notes.size { length + ring_out - damping } else { length - damping * 3 / 4 }
-    mixer.play(plucks.get_or_insert_by(note.pitch, () => voices.bass(note.pitch)), 0, held, 0.68)
+    held = if is_last { length + ring_out - damping } else { length - damping * 3 / 4 }
+    pluck = plucks.get_or_insert_by(note.pitch, () => voices.bass(note.pitch))
+    mixer.play(pluck, 0, held, 0.68)
+
+    // The top of each chorus is marked, for a player who has lost her place.
+    ring = if is_last { held } else { min(3 * length, ring_out - damping) }
+    ride.strike(edit mixer, 0, ring, if at % beats.size == 0 { 0.19 } else { 0.1 })
+    if beat.number % 2 == 0 and not is_last {
+      mixer.play(hi_hat, 0, length, 0.07)
+      ride.strike(edit mixer, length * swing_percent(tempo) / 100, ring, 0.06)
+    }
+
     add(mixer.advance(length))
   }
 

@@ -59,3 +59,44 @@ pub fn bass(pitch: Pitch) -> List<F64> {
   normalize(edit sound)
   sound
 }
+
+// Metal rings at many frequencies that have nothing to do with each other, and the highest die
+// first.
+fn metal(seed: Int, from_hertz: F64, decay: F64) -> List<F64> {
+  var sound = silence(5.0 * decay), rng = random.new(seed)
+  for _ in 0..160 {
+    hertz = from_hertz * (15_000.0 / from_hertz).pow(rng.float())
+    add_partial(
+      edit sound,
+      hertz,
+      rng.normal(),
+      decay: decay * (0.3 + 0.7 * rng.float()) * (from_hertz / hertz).sqrt(),
+    )
+  }
+
+  normalize(edit sound)
+
+  // The tick of the stick. The difference of two random numbers is a noise with no bass in it.
+  var before = 0.0
+  for at, edit sample in sound {
+    noise = rng.float()
+    sample += 0.7 * (noise - before) * (-F64(at) / F64(samples_in(0.012))).exp()
+    before = noise
+  }
+
+  normalize(edit sound)
+  sound
+}
+
+// Each spot on the cymbal rings differently, so that a run of strokes doesn't sound like a loop.
+pub fn ride(spot: Int) -> List<F64> { metal(spot, from_hertz: 3000.0, decay: 0.45) }
+
+pub fn hi_hat() -> List<F64> { metal(-1, from_hertz: 5000.0, decay: 0.03) }
+
+// Two sticks knocked together, for the count-in.
+pub fn sticks() -> List<F64> {
+  var sound = silence(0.1)
+  for hertz in [1150.0, 1900.0, 2750.0] { add_partial(edit sound, hertz, 1.0, decay: 0.012) }
+  normalize(edit sound)
+  sound
+}
