@@ -75,7 +75,7 @@ fn comes_next(scanner: Scanner, spellings: Str) -> Bool {
 
 fn read_triad(edit scanner: Scanner) -> Triad {
   if comes_next(scanner, "maj ma7 ma9 ma11 ma13 omit") { return :major }
-  if eat_any(edit scanner, "min mi m - −") { return :minor }
+  if eat_any(edit scanner, "min Min MIN mi Mi MI m - −") { return :minor }
   if eat_any(edit scanner, "aug +") { return :augmented }
   if eat_any(edit scanner, "dim o ° º") { return :diminished }
   if eat_any(edit scanner, "ø Ø h") { return :half_diminished }
@@ -95,9 +95,7 @@ fn read_quality(edit scanner: Scanner) -> Stack {
 
   // A triangle is a major seventh even with no number, but "Cmaj" is only a triad.
   has_triangle = eat_any(edit scanner, "Δ ∆ △ ^")
-  is_major = has_triangle
-    or (not comes_next(scanner, "madd")
-      and eat_any(edit scanner, "maj Maj MAJ Ma MA ma M (maj (Maj (M"))
+  is_major = has_triangle or eat_any(edit scanner, "maj Maj MAJ Ma MA ma M (maj (Maj (M")
   seventh: Degree = if is_major {
     :seven
   } else if triad is :diminished {

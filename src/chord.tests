@@ -9,7 +9,7 @@ fn spelled(symbol: Str) -> Text {
 
 test "each kind of chord has its own notes, however it's written" {
   expect spelled(each("C", "Cmaj", "CM")) == "C E G"
-  expect spelled(each("Cm", "Cmi", "Cmin", "C-")) == "C Eb G"
+  expect spelled(each("Cm", "Cmi", "Cmin", "CMi", "CMI", "C-")) == "C Eb G"
   expect spelled(each("C+", "Caug", "C(#5)")) == "C E G#"
   expect spelled(each("Cdim", "Co", "C°")) == "C Eb Gb"
 }
