@@ -53,7 +53,11 @@ fn Ending.is_for(self, pass: Int) -> Bool { @passes.any(number => number == pass
 
 spec fn pass_through(section: Section, pass: Int) -> [Bar] {
   section.body
-    + section.endings.flat_map(ending => if ending.is_for(pass) { ending.bars[..] } else { [] })
+    + section.endings.flat_map(ending => if (any number in ending.passes { number == pass }) {
+      ending.bars[..]
+    } else {
+      []
+    })
 }
 
 spec fn all_passes(section: Section) -> [Bar] {

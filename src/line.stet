@@ -33,6 +33,11 @@ pub fn plan(beats: [Beat], chorus_count: Count, seed: Int) -> List<List<Note>> {
   // Every chorus has one note for each beat.
   claim result.size == chorus_count and every chorus in result { chorus.size == beats.size }
 
+  // The line stays between E1 and G3.
+  claim every chorus in result {
+    every note in chorus { 28 <= note.pitch <= 55 }
+  }
+
   // Every chord begins well and every note does its job, from one chorus into the next too.
   claim every index, chorus in result {
     every at in 0..beats.size {
