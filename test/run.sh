@@ -18,9 +18,29 @@ expect_text() {
   grep -qF -- "$2" "$1" || { echo "expected '$2' in $1, but got: $(cat "$1")"; exit 1; }
 }
 
+expect_equal() {
+  [ "$1" -eq "$2" ] || { echo "expected $2 $3, but got $1"; exit 1; }
+}
+
+# The defaults: three choruses of four bars at 120, after a bar's count-in, and 2 s to ring.
 echo '|: Dm7 G7 |1. C A7 :|2. C' > tune
 expect_exit 0 "$PROGRAM" tune
 expect_text out 'Chorus 3 of 3'
+expect_equal "$(wc -c < practice.wav)" $((44 + 2 * (52 * 22050 + 88200))) bytes
+
+# The same seed gives the same track.
+expect_exit 0 "$PROGRAM" -o again.wav < tune
+cmp practice.wav again.wav
+
+# Nearly an hour at a fast tempo. slow/longest.sh goes on to the most that a WAV file holds.
+expect_exit 0 "$PROGRAM" tune --tempo 300 --choruses 1000 -o hour.wav
+expect_equal "$(grep -c '^ *[0-9]* *[1-4]  ' out)" 16000 notes
+expect_equal "$(wc -c < hour.wav)" $((44 + 2 * (16004 * 8820 + 88200))) bytes
+rm hour.wav
+
+echo 'C | H7' > wrong
+expect_exit 1 "$PROGRAM" wrong
+expect_text err "line 1, column 5: 'H7' isn't a chord"
 
 expect_exit 2 "$PROGRAM" missing
 expect_text err 'no such file or folder'
