@@ -16,3 +16,25 @@
 5. Every approach note resolves by a half step to its target, on the next beat.
 6. No chorus takes the same route as the one before.
 7. What I hear is what the listing says, at a tempo that never drifts.
+
+## Other rules
+- A slash chord always begins on its bass note. Other chords usually begin on the root, and
+  otherwise on a 3rd, 5th, 6th or 7th. Ninths and above are only passed through.
+- A chord that's held over a barline begins again there, so every downbeat is a chord note.
+- The chords on either side settle the scale notes that a symbol leaves open.
+- C11 is played as C9sus4, and an alt chord has no fifth. Cb5 is C flat with no third, so write
+  C(b5) for the other meaning.
+- A bar whose chords and slashes don't divide its beats evenly is refused, as is an empty bar.
+  N.C. is refused too, since every beat has a note.
+- A `:|` with no `|:` goes back to the top, or to the end of the last repeat. Repeats don't nest.
+- The last ending runs to the next `||`, `|]` or `|:`, or to the end. Every chorus takes every
+  repeat and ending.
+- An ending takes its meter, and what `%` and `/` refer to, from the bar before the first ending.
+- The listing numbers bars as they're written, so a repeated bar keeps its number.
+- The cymbal's swung note and the hi-hat go with each even-numbered beat. The swing evens out at
+  fast tempos.
+- The tempo is a whole number from 1 to 1000, since faster notes are too short to have a pitch. The
+  length is limited only by the WAV format, to about 13 and a half hours.
+- The track replaces any file of its name, unless that file is the chart that's named.
+- The same chart, seed and number of choruses give the same notes, at any tempo. Another number of
+  choruses changes them all.
