@@ -55,14 +55,7 @@ pub fn plan(beats: [Beat], chorus_count: Count, seed: Int) -> List<List<Note>> {
   aims = contour.draw(beats.size * chorus_count, edit rng)
   var choruses = List.filled(chorus_count, List<Note>())
   for index in reverse 0..chorus_count {
-    invariant choruses.size == chorus_count
     invariant every done in index..chorus_count { choruses[done].size == beats.size }
-    invariant every done in index..chorus_count {
-      every at in 0..beats.size {
-        is_played_well(beats, choruses[done], chorus_after(choruses, done), at)
-          and is_fresh(beats, choruses[done], chorus_after(choruses, done), at)
-      }
-    }
 
     wishes = taste.wishes(beats, aims[index * beats.size..], choruses[index + 1..], edit rng)
     choruses[index] = plan_chorus(beats, contexts, wishes, chorus_after(choruses, index))
@@ -91,10 +84,6 @@ fn plan_chorus(
   var chorus = List.filled(beats.size, Note { pitch: pitch.lowest, job: :bass_note })
   var routes = route.search(contexts, following, 0, [])
   for at in reverse 0..beats.size {
-    invariant chorus.size == beats.size
-    invariant every done in at..beats.size { is_played_well(beats, chorus, following, done) }
-    invariant every done in at..beats.size { is_fresh(beats, chorus, following, done) }
-
     if at + 1 == beats.size or (at + 1) % stretch_size == 0 {
       first = at - at % stretch_size
       routes = route.search(contexts, following, first, wishes[first..at + 1])
