@@ -19,7 +19,7 @@
 
 ## Other rules
 - A slash chord always begins on its bass note. Other chords usually begin on the root, and
-  otherwise on a 3rd, 5th, 6th or 7th. Ninths and above are only passed through.
+  otherwise on another of their notes. Ninths and above are only passed through.
 - A chord that's held over a barline begins again there, so every downbeat is a chord note.
 - The chords on either side settle the scale notes that a symbol leaves open.
 - C11 is played as C9sus4, and an alt chord has no fifth. Cb5 is C flat with no third, so write

@@ -65,6 +65,9 @@ pub fn plan(beats: [Beat], chorus_count: Count, seed: Int) -> List<List<Note>> {
 }
 
 pub fn chorus_after(choruses: [List<Note>], index: Size) -> [Note] {
+  // The claims above lean on this, and would say little if it were empty too soon.
+  claim if choruses.get(index + 1) is some(next) { result == next } else { result.is_empty() }
+
   if index + 1 < choruses.size { choruses[index + 1][..] } else { [] }
 }
 
