@@ -29,6 +29,31 @@ test "every chorus follows the chart, from a file or from standard input" with s
   })
 }
 
+// The listing without its heading, which names the tempo and the seed.
+fn line_for(options: Str) -> Text {
+  result = run_command("tune {options}")
+  expect result.exit_code == 0
+  beat_rows(result.stdout).join("\n")
+}
+
+test "the seed chooses the line, and the tempo doesn't" with scenarios {
+  with_tool(() => {
+    usual = line_for("-t 1000")
+    expect line_for("-t 900 --seed 1") == usual
+    second = line_for("-t 1000 --seed 2")
+    expect second != usual and line_for("-t 900 -s 2") == second
+    negative = line_for("-t 1000 --seed -2")
+    expect negative != usual and negative != second
+  })
+}
+
+test "the heading names the options that were given" with scenarios {
+  with_tool(() => {
+    expect run_command("-c 1 -t 900 -s 7", input: "C").stdout
+      .starts_with("1 chorus of 1 bar at tempo 900, with seed 7\n")
+  })
+}
+
 test "each kind of mistake has its message and exit code" with scenarios {
   with_tool(() => {
     expect run_command("", input: "C |\nF | H7")
@@ -76,6 +101,14 @@ test "the track never replaces the chart" with scenarios {
     expect run_command("tune -o ./tune")
       == CommandResult { exit_code: 2, stderr: "walkbass: the track would overwrite the chart\n" }
     expect read_file("tune") == tune
+  })
+}
+
+test "the track replaces any other file of its name" with scenarios {
+  with_tool(() => {
+    expect run_command("-t 1000 -o tune", input: "C").exit_code == 0
+    sound = ear.samples(read_file_bytes("tune") else panic("the track is saved"))
+    expect sound.size == (4 + 3 * 4) * 2646 + 88_200
   })
 }
 

@@ -32,6 +32,17 @@ expect_equal "$(wc -c < practice.wav)" $((44 + 2 * (52 * 22050 + 88200))) bytes
 expect_exit 0 "$PROGRAM" -o again.wav < tune
 cmp practice.wav again.wav
 
+# Another seed gives another.
+expect_exit 0 "$PROGRAM" tune --seed 2 -o other.wav
+if cmp -s practice.wav other.wav; then echo "--seed 2 gave the track of seed 1"; exit 1; fi
+
+# A listing that can't be written is reported, and the track is saved all the same.
+if [ -c /dev/full ]; then
+  expect_exit 3 sh -c '"$PROGRAM" tune -o unlisted.wav > /dev/full'
+  expect_text err 'the listing is incomplete'
+  cmp practice.wav unlisted.wav
+fi
+
 # Nearly an hour at a fast tempo. slow/longest.sh goes on to the most that a WAV file holds.
 expect_exit 0 "$PROGRAM" tune --tempo 300 --choruses 1000 -o hour.wav
 expect_equal "$(grep -c '^ *[0-9]* *[1-4]  ' out)" 16000 notes
