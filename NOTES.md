@@ -31,8 +31,10 @@
   repeat and ending.
 - An ending takes its meter, and what `%` and `/` refer to, from the bar before the first ending.
 - The listing numbers bars as they're written, so a repeated bar keeps its number.
-- The cymbal's swung note and the hi-hat go with each even-numbered beat. The swing evens out at
-  fast tempos.
+- The count-in has the meter of the first bar that's played, and its first click is louder.
+- The cymbal's swung note and the hi-hat go with each even-numbered beat of a bar, except the
+  track's last beat. The swing evens out at fast tempos.
+- The bass is tuned to A at 440 Hz.
 - The tempo is a whole number from 1 to 1000, since faster notes are too short to have a pitch. The
   length is limited only by the WAV format, to about 13 and a half hours.
 - The track replaces any file of its name, unless that file is the chart that's named.

@@ -38,9 +38,30 @@ pub fn pitch_of(sound: [F64]) -> Int {
     else panic("there are pitches")
 }
 
+// Whether the sound is within five cents of that pitch, with A at 440 Hz.
+pub fn is_in_tune(sound: [F64], pitch: Int) -> Bool {
+  powers = [-0.1, 0.0, 0.1].map(
+    offset => power_at(sound, 55.0 * F64(2.0).pow((F64(pitch - 33) + offset) / 12.0))
+  )
+  powers[1] > max(powers[0], powers[2])
+}
+
 // The mean step from one sample to the next, which a cymbal makes large and a bass doesn't.
 pub fn treble(sound: [F64]) -> F64 {
   var total = 0.0
   for at in 1..sound.size { total += (sound[at] - sound[at - 1]).abs() }
   total / F64(sound.size)
+}
+
+// How loudly the sound starts with that stroke, where 1 is the stroke's own level. It matches the
+// steps between samples, so the bass has almost no say.
+pub fn level_of(stroke: [F64], sound: [F64]) -> F64 {
+  var in_common = 0.0, own = 0.0
+  for at in 1..1000 {
+    step = stroke[at] - stroke[at - 1]
+    in_common += step * (sound[at] - sound[at - 1])
+    own += step * step
+  }
+
+  in_common / own
 }

@@ -6,10 +6,12 @@ import ./pitch { Pitch }
 fn one_bar() -> List<Beat> { form.beats(chart.parse("C")) }
 
 // The sound begins with four beats of count-in.
-fn render(pitches: [Pitch], tempo: Tempo) -> List<F64> {
+fn render(pitches: [Pitch], tempo: Tempo) -> List<F64> { render_over(one_bar(), pitches, tempo) }
+
+fn render_over(beats: [Beat], pitches: [Pitch], tempo: Tempo) -> List<F64> {
   var file = List<u8>()
   write(
-    one_bar(),
+    beats,
     pitches.map(pitch => Note { pitch, job: :bass_note }),
     tempo,
     bytes => file.extend(bytes),
@@ -24,6 +26,13 @@ test "every pitch sounds as itself, on its own beat" {
   sound = whole[4 * 22_050..]
   for at, pitch in whole_range() {
     expect ear.pitch_of(sound[at * 22_050..(at + 1) * 22_050]) == pitch
+  }
+}
+
+test "every pitch is in tune, so that a horn can play along" {
+  sound = render(whole_range(), 60)
+  for at, pitch in whole_range() {
+    expect ear.is_in_tune(sound[(4 + at) * 44_100..][..44_100], pitch)
   }
 }
 
@@ -75,4 +84,71 @@ test "the cymbal is light, plays every beat, and swings after beats 2 and 4" {
 test "no note clips under the drums, even on the accent at the top of a chorus" {
   pitches = whole_range().flat_map(pitch => List.filled(4, pitch))
   expect ear.peak(render(pitches, each(200, 500, 1000))) < 0.99
+}
+
+// Writes down the drums, a word for each beat. A click is k, the cymbal c, the hi-hat h and the
+// swung note s, and a capital is an accent. A stroke is only heard if it's on exactly the right
+// sample.
+fn drums(text: Str, chorus_count: Int, tempo: Tempo, swing: Int) -> Text {
+  beats = form.beats(chart.parse(text))
+  pitches = List.filled_by(beats.size * chorus_count, at => Pitch(28 + at * 11 % 28))
+  sound = render_over(beats, pitches, tempo)
+  sticks = [voices.sticks()]
+  hi_hat = [voices.hi_hat()]
+  cymbal = List.filled_by(4, spot => voices.ride(spot))
+
+  var words = List<Text>(), start = 0
+  while start < sound.size - 88_200 {
+    end = (words.size + 1) * 2_646_000 / tempo
+    swung = start + (end - start) * swing / 100
+    words.push(
+      mark(sticks, sound[start..], [(0.33, "K"), (0.15, "k")])
+        + mark(cymbal, sound[start..], [(0.14, "C"), (0.06, "c")])
+        + mark(hi_hat, sound[start..], [(0.04, "h")])
+        + mark(cymbal, sound[swung..], [(0.03, "s")])
+    )
+    start = end
+  }
+
+  words.join(" ")
+}
+
+// The mark for the first of the levels that one of the strokes reaches.
+fn mark(strokes: [List<F64>], sound: [F64], marks: [(F64, Str)]) -> Text {
+  for (level, letter) in marks {
+    if strokes.any(stroke => ear.level_of(stroke, sound) >= level) { return letter }
+  }
+
+  ""
+}
+
+test "the count-in is a bar in the meter of the first bar that's played" {
+  expect drums("3/4 C", 1, 120, swing: 67) == "K k k C chs c"
+  expect drums("5/4 C | 2/4 F", 1, 120, swing: 67) == "K k k k k C chs c chs c c c"
+  expect drums("|: 2. 4/4 C :|1. 1/4 F :|3. 2/4 G", 1, 120, swing: 67) == "K C c chs c chs c c"
+}
+
+test "a louder cymbal marks the top of every chorus, and not a repeat" {
+  expect drums("|: 2/4 C :|", 3, 120, swing: 67) == "K k C chs c chs C chs c chs C chs c c"
+}
+
+test "the hi-hat and the swung note go with the even beats of each bar, after an odd bar too" {
+  expect drums("3/4 C | F", 2, 120, swing: 67) == "K k k C chs c c chs c C chs c c chs c"
+  expect drums("C | 1/4 F | 4/4 G", 2, 120, swing: 67)
+    == "K k k k C chs c chs c c chs c chs C chs c chs c c chs c c"
+}
+
+test "the swing is a triplet at slow tempos, and evens out at fast ones" {
+  (tempo, swing) = each((40, 67), (240, 61), (1000, 56))
+  expect drums("3/4 C", 1, tempo, swing) == "K k k C chs c"
+}
+
+test "no stroke drifts, though a beat isn't a whole number of samples" {
+  expect drums("3/4 C", 100, each(331, 997), swing: 56) == "K k k{" C chs c".repeat(100)}"
+}
+
+test "the last note is left to ring" {
+  after_last_beat = render([40], 240).last_items(88_200)
+  expect ear.pitch_of(after_last_beat[..22_050]) == 40
+  expect ear.peak(after_last_beat[11_025..22_050]) > 0.1
 }
