@@ -34,8 +34,14 @@ pub fn sample_count(beats: [Beat], note_count: Count, tempo: Tempo) -> SampleCou
   SampleCount.of(beat_start(u32(count_in(beats) + note_count), tempo) + ring_out)
 }
 
+// A place in the track, counted from its start.
+spec data Position { sample: Int }
+
 // Holds what's sounding, from the start of the current beat on.
-type Mixer { pending: List<F64> = [] }
+type Mixer {
+  pending: List<F64> = [],
+  now: ProofOnly<Position> = proof_only(Position { sample: 0 }),
+}
 
 // Plays the sound `delay` samples into the beat, and damps it once it has lasted for `length`.
 fn Mixer.play(edit self, sound: [F64], delay: Size, length: Size, level: F64) {
@@ -50,10 +56,22 @@ fn Mixer.play(edit self, sound: [F64], delay: Size, length: Size, level: F64) {
 
 // Moves on by that many samples, and returns their bytes.
 fn Mixer.advance(edit self, count: Size) -> List<u8> {
+  claim result.size == 2 * count and @now.sample == old @now.sample + count
+
+  @now = proof_only(Position { sample: @now.sample + count })
   @pending.grow_to(count, 0.0)
   bytes = wav.encode(@pending[..count])
   @pending.remove_range(0, count)
   bytes
+}
+
+type Bass { plucks: Map<Pitch, List<F64>> = Map() }
+
+fn Bass.pluck(edit self, edit mixer: Mixer, pitch: Pitch, length: Size) {
+  // A pluck is never held back.
+  claim before Mixer.play(_, _, delay, _, _) { delay == 0 }
+
+  mixer.play(@plucks.get_or_insert_by(pitch, () => voices.bass(pitch)), 0, length, 0.68)
 }
 
 type Ride { strokes: Map<Int, List<F64>> = Map(), rng: Rng }
@@ -71,6 +89,18 @@ fn swing_percent(tempo: Tempo) -> Int { (76 - tempo / 16).clamp(56, 67) }
 // Passes a whole WAV file to `add`, in pieces. `notes` has a note for each of the `beats`, for any
 // number of choruses.
 pub fn write<E>(beats: [Beat], notes: [Note], tempo: Tempo, add: fn([u8]) fails E) {
+  // The notes are plucked in order, after a bar's count-in. However long the track, none is early
+  // or late by a whole sample.
+  claim before Bass.pluck(_, into, pitch, _) {
+    at = Bass.pluck.calls.size
+    pitch == notes[at].pitch
+      and into.now.sample * tempo
+        <= (beats[0].meter + at) * 60 * 44_100
+        < (into.now.sample + 1) * tempo
+  }
+
+  claim if succeeds { Bass.pluck.calls.size == notes.size }
+
   add(
     wav.header(
       sample_count(beats, notes.size, tempo)
@@ -81,22 +111,26 @@ pub fn write<E>(beats: [Beat], notes: [Note], tempo: Tempo, add: fn([u8]) fails 
   var mixer = Mixer {}
   sticks = voices.sticks()
   for at in 0..count_in(beats) {
+    invariant mixer.now.sample == at * samples_a_minute / tempo
+
     length = beat_length(at, tempo)
     mixer.play(sticks, 0, length - damping, if at == 0 { 0.4 } else { 0.25 })
     add(mixer.advance(length))
   }
 
   hi_hat = voices.hi_hat()
-  var ride = Ride { rng: random.new(0) }, plucks = Map<Pitch, List<F64>>()
+  var ride = Ride { rng: random.new(0) }, bass = Bass {}
   for at, note in notes {
+    invariant mixer.now.sample == (count_in(beats) + at) * samples_a_minute / tempo
+    invariant Bass.pluck.calls.size == at
+
     beat = beats[at % beats.size]
     length = beat_length(count_in(beats) + at, tempo)
     is_last = at + 1 == notes.size
 
     // A string is damped as the finger lands on it for the next note.
     held = if is_last { length + ring_out - damping } else { length - damping * 3 / 4 }
-    pluck = plucks.get_or_insert_by(note.pitch, () => voices.bass(note.pitch))
-    mixer.play(pluck, 0, held, 0.68)
+    bass.pluck(edit mixer, note.pitch, held)
 
     // The top of each chorus is marked, for a player who has lost her place.
     ring = if is_last { held } else { min(3 * length, ring_out - damping) }
