@@ -11,7 +11,13 @@ pub data Bar {
   number: Int,   // its place in the written chart, from 1
   meter: Count,  // how many beats it has
   slots: List<Slot>,
-} where slots.size > 0 and meter % slots.size == 0
+} where slots.size > 0 and meter % slots.size == 0 and holds_match(slots)
+
+fn holds_match(slots: [Slot]) -> Bool {
+  every at in 1..slots.size {
+    not slots[at].is_held or slots[at].chord == slots[at - 1].chord
+  }
+}
 
 pub data Ending { passes: List<Count>, bars: List<Bar> }
 
@@ -38,12 +44,29 @@ fn Bar.beat(self, index: Int) -> Beat {
 pub fn Bar.beats(self) -> List<Beat> {
   // A bar has exactly its number of beats, counted from 1.
   claim result.size == @meter
-  claim every index, beat in result { beat.bar == @number and beat.number == index + 1 }
+  claim every index, beat in result {
+    beat.bar == @number and beat.number == index + 1 and beat.meter == @meter
+  }
 
   // Every chord that's written gets a beat to start on, at the start of its share of the bar.
   claim every index, slot in @slots {
     beat = result[index * (@meter / @slots.size)]
     beat.chord == slot.chord and (slot.is_held or beat.starts_chord)
+  }
+
+  // The chord lasts for all of its share, and only starts once there.
+  claim every index, slot in @slots {
+    share = @meter / @slots.size
+    every at in index * share..(index + 1) * share {
+      result[at].chord == slot.chord
+        and result[at].starts_chord == (at == 0 or (at == index * share and not slot.is_held))
+    }
+  }
+
+  // Every downbeat starts a chord, and so does every beat on which the chord changes.
+  claim result[0].starts_chord
+  claim every at in 1..result.size {
+    result[at].starts_chord or result[at].chord == result[at - 1].chord
   }
 
   List.filled_by(@meter, index => @beat(index))
