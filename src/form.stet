@@ -128,10 +128,29 @@ pub fn unfold(sections: [Section]) -> List<Bar> {
   bars
 }
 
+// How many beats come before the bar in that place.
+pub spec fn downbeat(bars: [Bar], place: Int) -> Int { bars[..place].sum(bar => bar.meter) }
+
+// Whether that bar's beats come straight after those of the bars before it, and open on its first
+// chord.
+pub spec fn is_laid_out(bars: [Bar], place: Int, all: [Beat]) -> Bool {
+  bar = bars.get(place) else return false
+  start = downbeat(bars, place)
+  0 <= start
+    and start + bar.meter <= all.size
+    and all[start].starts_chord
+    and all[start].chord == bar.slots[0].chord
+    and every at in start..start + bar.meter {
+      all[at].number == at - start + 1 and all[at].meter == bar.meter
+    }
+}
+
 // Lists the beats of one chorus.
 pub fn beats(sections: [Section]) -> List<Beat> {
   claim result.size == unfold(sections).sum(bar => bar.meter)
   claim result == unfold(sections).flat_map(bar => bar.beats())
+
+  claim every place in 0..unfold(sections).size { is_laid_out(unfold(sections), place, result) }
 
   var all = List<Beat>()
   for bar in unfold(sections) { all.append(bar.beats()) }

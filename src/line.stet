@@ -2,7 +2,7 @@
 // it has to lead, and it only ever picks from the notes that the rules allow.
 import random
 import ./contour
-import ./form { Beat, Count }
+import ./form { Bar, Beat, Count, Section }
 import ./note { Note, begins_well, does_its_job }
 import ./pitch { Pitch }
 import ./route
@@ -62,6 +62,69 @@ pub fn plan(beats: [Beat], chorus_count: Count, seed: Int) -> List<List<Note>> {
   }
 
   choruses
+}
+
+// The claims of `plan` trust each beat's number, meter and chord. This goes by the chart's bars.
+pub proof fn plays_the_chart(sections: [Section], chorus_count: Count, seed: Int) {
+  // Every bar of every chorus opens on a note of its first chord, and no bar has the same pitches
+  // as it had one chorus earlier.
+  claim if form.unfold(sections) returns bars
+      and form.beats(sections) returns beats
+      and plan(beats, chorus_count, seed) returns choruses {
+    every place in 0..bars.size {
+      opens_well(bars, place, choruses) and varies(bars, place, choruses)
+    }
+  }
+
+  if form.unfold(sections) returns bars
+      and form.beats(sections) returns beats
+      and plan(beats, chorus_count, seed) returns choruses {
+    prove every place in 0..bars.size {
+      opens_well(bars, place, choruses) and varies(bars, place, choruses)
+    } by {
+      plays_the_bar(bars, place, beats, choruses)
+    }
+  }
+}
+
+proof fn plays_the_bar(bars: [Bar], place: Int, beats: [Beat], choruses: [List<Note>]) {
+  require form.is_laid_out(bars, place, beats)
+  require every index, chorus in choruses {
+    every at in 0..beats.size {
+      is_played_well(beats, chorus, chorus_after(choruses, index), at)
+        and is_fresh(beats, chorus, chorus_after(choruses, index), at)
+    }
+  }
+
+  claim opens_well(bars, place, choruses) and varies(bars, place, choruses)
+
+  start = form.downbeat(bars, place)
+  fork = start + min(1, bars[place].meter - 1)
+  prove every index, chorus in choruses {
+    is_played_well(beats, chorus, chorus_after(choruses, index), start)
+  }
+
+  prove every index in 1..choruses.size {
+    choruses[index - 1].get(fork)?.pitch != choruses[index].get(fork)?.pitch
+  } by {
+    prove is_fresh(beats, choruses[index - 1], chorus_after(choruses, index - 1), fork)
+  }
+}
+
+spec fn opens_well(bars: [Bar], place: Int, choruses: [List<Note>]) -> Bool {
+  every chorus in choruses {
+    chorus.get(form.downbeat(bars, place)) is some(first)
+      and note.belongs_to(bars[place].slots[0].chord, first.pitch)
+  }
+}
+
+spec fn varies(bars: [Bar], place: Int, choruses: [List<Note>]) -> Bool {
+  start = form.downbeat(bars, place)
+  every index in 1..choruses.size {
+    any at in start..start + bars[place].meter {
+      choruses[index - 1].get(at)?.pitch != choruses[index].get(at)?.pitch
+    }
+  }
 }
 
 pub fn chorus_after(choruses: [List<Note>], index: Size) -> [Note] {
