@@ -1,6 +1,6 @@
 // Reads a chord chart. Whatever could be played in two ways is refused, with its line and column.
 import scan
-import ./form { Bar, Count, Ending, Section, Slot }
+import ./form { Bar, Count, Ending, Passes, Section, Slot }
 import ./tokens { Barline, Sign }
 
 // What's wrong with the sign that's being read.
@@ -71,7 +71,8 @@ const ending_is_due = "an ending that goes back with :| has to be followed by th
 type ChartReader {
   bar: BarReader = BarReader {},
   place: Place = :in_plain_bars,
-  section: Section = Section {},
+  body: List<Bar> = [],  // of the section that's being read
+  endings: List<Ending> = [],
   sections: List<Section> = [],
   before_endings: Bar? = none,
   expects_bar: Bool = false,  // whether a barline on this line has begun a bar
@@ -95,8 +96,8 @@ fn ChartReader.read(edit self, take sign: Sign) {
 fn ChartReader.end_bar(edit self) {
   bar = @bar.finish() else return
   match @place {
-    :in_plain_bars | :in_repeat => @section.body.push(bar)
-    :in_ending => @section.endings[@section.endings.size - 1].bars.push(bar)
+    :in_plain_bars | :in_repeat => @body.push(bar)
+    :in_ending => @endings[@endings.size - 1].bars.push(bar)
     :between_endings => fail mistake(ending_is_due)
   }
 }
@@ -126,9 +127,8 @@ fn ChartReader.read_barline(edit self, barline: Barline) {
 fn ChartReader.go_back(edit self, times: Count?) {
   match @place {
     :in_plain_bars | :in_repeat => {
-      if @section.body.is_empty() { fail mistake("there are no bars to repeat") }
-      @section.times = times else 2
-      @keep_section()
+      if @body.is_empty() { fail mistake("there are no bars to repeat") }
+      @keep_section(Section.new(@body, times else 2))
     }
     :in_ending => {
       if times is not none {
@@ -141,7 +141,7 @@ fn ChartReader.go_back(edit self, times: Count?) {
   }
 }
 
-fn ChartReader.start_ending(edit self, take passes: List<Count>) {
+fn ChartReader.start_ending(edit self, take passes: Passes) {
   if not @bar.is_empty() {
     fail mistake("an ending's number goes at the start of a bar")
   }
@@ -153,43 +153,67 @@ fn ChartReader.start_ending(edit self, take passes: List<Count>) {
     :between_endings => @bar.previous = @before_endings
   }
 
-  for pass in passes { @section.times = max(@section.times, pass) }
-  @section.endings.push(Ending { passes, bars: [] })
+  @endings.push(Ending { passes, bars: [] })
   @place = :in_ending
 }
 
 // Ends the section without a ":|".
 fn ChartReader.end_section(edit self) {
   match @place {
-    :in_plain_bars => {}
+    :in_plain_bars => if not @body.is_empty() { @keep_section(Section.new(@body, 1)) }
     :in_repeat => fail mistake("a repeat was opened with |: and never closed with :|")
-    :in_ending => check_endings(@section)
+    :in_ending => @keep_section(Section.new(@body, count_passes(@endings), @endings))
     :between_endings => fail mistake(ending_is_due)
   }
-
-  @keep_section()
 }
 
-fn ChartReader.keep_section(edit self) {
-  section = replace(edit @section, Section {})
-  if section != Section {} { @sections.push(section) }
+fn ChartReader.keep_section(edit self, take section: Section) {
+  @sections.push(section)
+  @body = []
+  @endings = []
   @place = :in_plain_bars
 }
 
 // Each pass needs exactly one ending, and only the last pass may leave the repeat.
-fn check_endings(section: Section) {
-  if section.endings.any(ending => ending.bars.is_empty()) { fail mistake("an ending has no bars") }
-  passes = section.endings.flat_map(ending => ending.passes).sorted()
+fn count_passes(endings: [Ending]) -> Count {
+  claim if succeeds { form.take_turns(endings, result) }
+
+  if endings.any(ending => ending.bars.is_empty()) { fail mistake("an ending has no bars") }
+  passes = endings.flat_map(ending => ending.passes).sorted()
   for index, pass in passes {
+    invariant every done in 0..index { passes[done] == done + 1 }
+
     if pass <= index { fail mistake("ending {pass} is written twice") }
     if pass > index + 1 { fail mistake("ending {index + 1} is missing") }
   }
 
-  last = section.endings[section.endings.size - 1]
-  if section.times == 1 or last.passes != [section.times] {
+  times = passes[passes.size - 1]
+  prove every pass in 1..times + 1 {
+    endings.count(ending => form.is_written_for(ending, pass)) == 1
+  } by {
+    counted_once(passes, pass)
+    written_once(endings, pass)
+  }
+
+  last = endings[endings.size - 1]
+  if times == 1 or last.passes != [times] {
     fail mistake(
       "ending {last.passes.min() else panic("an ending has a number")} needs a :|, and a last ending after it"
     )
+  }
+
+  times
+}
+
+proof fn counted_once(passes: [Count], pass: Int) {
+  require every at, number in passes { number == at + 1 }
+  claim passes.count(number => number == pass) == if 1 <= pass <= passes.size { 1 } else { 0 }
+}
+
+proof fn written_once(endings: [Ending], pass: Int) {
+  spec mentions = endings.flat_map(ending => ending.passes).count(number => number == pass)
+  claim if mentions <= 1 {
+    endings.count(ending => form.is_written_for(ending, pass)) == mentions
   }
 }
 

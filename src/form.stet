@@ -19,10 +19,36 @@ fn holds_match(slots: [Slot]) -> Bool {
   }
 }
 
-pub data Ending { passes: List<Count>, bars: List<Bar> }
+pub type Passes = List<Count> where it.size > 0
+
+pub data Ending { passes: Passes, bars: List<Bar> }
 
 // Bars that are played `times` times over, each time followed by the ending for that pass.
-pub data Section { body: List<Bar> = [], times: Count = 1, endings: List<Ending> = [] }
+pub type Section {
+  pub readonly body: List<Bar>,
+  pub readonly times: Count,
+  pub readonly endings: List<Ending>,
+}
+  claim @endings.is_empty() or take_turns(@endings, @times)
+
+// Each pass has exactly one ending, and each ending has bars, and is only for passes that are
+// played.
+pub spec fn take_turns(endings: [Ending], times: Int) -> Bool {
+  (every pass in 1..times + 1 { endings.count(ending => is_written_for(ending, pass)) == 1 })
+    and every ending in endings {
+      ending.bars.size > 0 and every pass in ending.passes { pass <= times }
+    }
+}
+
+pub spec fn is_written_for(ending: Ending, pass: Int) -> Bool {
+  any number in ending.passes { number == pass }
+}
+
+pub fn Section.new(take body: List<Bar>, times: Count, take endings: List<Ending> = []) -> Section {
+  proved require endings.is_empty() or take_turns(endings, times)
+
+  Section { body, times, endings }
+}
 
 pub data Beat {
   bar: Int,       // the number of the written bar
@@ -75,12 +101,11 @@ pub fn Bar.beats(self) -> List<Beat> {
 fn Ending.is_for(self, pass: Int) -> Bool { @passes.any(number => number == pass) }
 
 spec fn pass_through(section: Section, pass: Int) -> [Bar] {
-  section.body
-    + section.endings.flat_map(ending => if (any number in ending.passes { number == pass }) {
-      ending.bars[..]
-    } else {
-      []
-    })
+  section.body + section.endings.flat_map(ending => if is_written_for(ending, pass) {
+    ending.bars[..]
+  } else {
+    []
+  })
 }
 
 spec fn all_passes(section: Section) -> [Bar] {
@@ -89,9 +114,35 @@ spec fn all_passes(section: Section) -> [Bar] {
 
 fn Section.pass(self, pass: Int) -> List<Bar> {
   claim result == pass_through(self, pass)
+  claim every ending in @endings {
+    if is_written_for(ending, pass) {
+      every bar in ending.bars { result.has(bar) }
+    }
+  }
+
+  // A pass is the body and then one ending, its own, unless the section has no endings at all.
+  claim if @endings.is_empty() {
+    result == @body
+  } else if 1 <= pass <= @times {
+    any ending in @endings {
+      is_written_for(ending, pass) and result == @body + ending.bars
+    }
+  }
 
   var bars = @body
-  for ending in @endings {
+  for at, ending in @endings {
+    invariant bars
+      == @body + @endings[..at].flat_map(done => if is_written_for(done, pass) {
+        done.bars[..]
+      } else {
+        []
+      })
+
+    invariant if @endings[..at].count(done => is_written_for(done, pass)) == 0 { bars == @body }
+    invariant if @endings[..at].count(done => is_written_for(done, pass)) == 1 {
+      any done in @endings[..at] { is_written_for(done, pass) and bars == @body + done.bars }
+    }
+
     if ending.is_for(pass) { bars.extend(ending.bars) }
   }
 
@@ -100,9 +151,22 @@ fn Section.pass(self, pass: Int) -> List<Bar> {
 
 fn Section.unfold(self) -> List<Bar> {
   claim result == all_passes(self)
+  claim every ending in @endings {
+    every bar in ending.bars { result.has(bar) }
+  }
 
   var bars = List<Bar>()
-  for pass in 1..@times + 1 { bars.append(@pass(pass)) }
+  for pass in 1..@times + 1 {
+    invariant bars == range_list(1, pass).flat_map(done => pass_through(self, done))
+    invariant every ending in @endings {
+      if ending.passes[0] < pass {
+        every bar in ending.bars { bars.has(bar) }
+      }
+    }
+
+    bars.append(@pass(pass))
+  }
+
   bars
 }
 
@@ -110,16 +174,14 @@ fn Section.unfold(self) -> List<Bar> {
 pub fn unfold(sections: [Section]) -> List<Bar> {
   claim result == sections.flat_map(section => all_passes(section))
 
-  // No bar is lost, whether it's in a section's body or in the ending for one of its passes.
+  // No bar is lost, whether it's in a section's body or in one of its endings.
   claim every section in sections {
     every bar in section.body { result.has(bar) }
   }
 
   claim every section in sections {
     every ending in section.endings {
-      if ending.passes.any(pass => pass <= section.times) {
-        every bar in ending.bars { result.has(bar) }
-      }
+      every bar in ending.bars { result.has(bar) }
     }
   }
 

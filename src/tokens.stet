@@ -1,7 +1,7 @@
 // Splits a chart's text into chords, barlines and other signs.
 import scan { Scanner }
 import ./chord { Chord }
-import ./form { Count }
+import ./form { Count, Passes }
 
 pub data Barline {
   repeats: Bool,    // ":|"
@@ -12,10 +12,10 @@ pub data Barline {
 
 pub type Sign =
   | chord(Chord)
-  | hold                         // "/"
-  | same_bar                     // "%"
-  | meter(Count)                 // "3/4"
-  | ending(passes: List<Count>)  // "1." or "1,2."
+  | hold            // "/"
+  | same_bar        // "%"
+  | meter(Count)    // "3/4"
+  | ending(Passes)  // "1." or "1,2."
   | barline(Barline)
   | line_end
 
@@ -89,7 +89,7 @@ fn read_word(edit scanner: Scanner) -> Sign {
 
 fn parse_meter(word: Str) -> Count? { parse_count(try word.strip_suffix("/4")) }
 
-fn parse_passes(word: Str) -> List<Count>? {
+fn parse_passes(word: Str) -> Passes? {
   var passes = List<Count>()
   for digits in (try word.strip_suffix(".")).split(',') { passes.push(try parse_count(digits)) }
   passes
