@@ -87,6 +87,10 @@ test "endings that can't be followed are refused" {
   expect order(each("A |1. B :| C", "A |1. B :|  |: C", "A |1. BbM7 :|")).ends_with(ending_is_due)
   expect order("A |1. B :|3. C") == "1:15 ending 2 is missing"
   expect order("A |1. B :|1. C") == "1:15 ending 1 is written twice"
+  expect order("A |1,2,3. B :|3. C :|4. D") == "1:26 ending 3 is written twice"
+  expect order("A |1,1. B :|2. C") == "1:17 ending 1 is written twice"
+  expect order("A |1,2,3. B :|5. C") == "1:19 ending 4 is missing"
+  expect order("A |1. B :|\n:|2. C") == "2:1 {ending_is_due}"
   expect order("A |1. B") == "1:8 ending 1 needs a :|, and a last ending after it"
   expect order("A |1. B :|2,3. C") == "1:17 ending 2 needs a :|, and a last ending after it"
   expect order("A |1. B :|2.") == "1:13 an ending has no bars"
@@ -171,6 +175,126 @@ test "a longer chart is too" (words: List<Word>) {
       break
     }
   }
+}
+
+// A tune as its writer means it. Writing one out gives a chart, and the beats that it should have.
+type Tune = List<Part> where 1 <= it.size <= 3
+
+type Part =
+  | once(Phrase)
+  | repeated(Phrase, times: Few)
+  | with_endings(Phrase, early: EarlyEndings, last: Phrase)
+
+type Few = Int where 1 <= it <= 6
+type Phrase = List<SampleBar> where 1 <= it.size <= 3
+data SampleBar { new_meter: Few?, is_copy: Bool, signs: Signs, ends_line: Bool }
+type Signs = List<Symbol?> where 1 <= it.size <= 4  // A none is a slash.
+type Symbol = c | d | e | f
+
+// Each of these has a pass of its own, and `extra_passes` picks among them for any further ones.
+data EarlyEndings { phrases: List<Phrase>, extra_passes: List<Few> }
+  where 1 <= phrases.size <= 3 and extra_passes.size <= 3
+
+data Share { symbol: Symbol, is_struck: Bool }
+
+type Writer { text: Text = "", bar_count: Int = 0, meter: Int = 4, shares: List<Share> = [] }
+
+// Writes the bars with no barline after the last, and returns their beats as `beat_text` shows
+// them.
+fn Writer.phrase(edit self, phrase: Phrase) -> List<Text> {
+  var beats = List<Text>()
+  for at, bar in phrase {
+    if at > 0 {
+      @text.add(if bar.ends_line { "\n" } else { "| " })
+    }
+
+    @bar(bar)
+    for beat in 0..@meter {
+      share = @shares[beat * @shares.size / @meter]
+      starts = beat == 0 or (share.is_struck and beat * @shares.size % @meter == 0)
+      beats.push(beat_text(@bar_count, beat + 1, @meter, share.symbol.name.upper_ascii(), starts))
+    }
+  }
+
+  beats
+}
+
+fn Writer.bar(edit self, bar: SampleBar) {
+  @bar_count += 1
+  if bar.new_meter is some(meter) {
+    @meter = meter
+    @text.add("{meter}/4 ")
+  }
+
+  if bar.is_copy and not @shares.is_empty() and @meter % @shares.size == 0 {
+    @text.add("% ")
+    return
+  }
+
+  var count = bar.signs.size, symbol = @shares.last()?.symbol
+  while @meter % count != 0 { count -= 1 }
+  @shares = []
+  for sign in bar.signs[..count] {
+    is_struck = sign is not none or symbol is none
+    share = Share { symbol: sign else symbol else :c, is_struck }
+    @text.add(if is_struck { "{share.symbol.name.upper_ascii()} " } else { "/ " })
+    @shares.push(share)
+    symbol = share.symbol
+  }
+}
+
+fn Writer.part(edit self, part: Part) -> List<Text> {
+  if part is not :once(_) { @text.add("|: ") }
+  match part {
+    :once(phrase) => {
+      beats = @phrase(phrase)
+      @text.add("||\n")
+      beats
+    }
+    :repeated(phrase, times) => {
+      beats = @phrase(phrase)
+      @text.add(if times == 2 { ":|\n" } else { ":| x{times}\n" })
+      List.filled(times, beats).flat_map(pass => pass)
+    }
+    :with_endings(phrase, early, last) => {
+      body = @phrase(phrase)
+      @endings(early, last).flat_map(ending => body + ending)
+    }
+  }
+}
+
+// Returns the beats of each pass's ending.
+fn Writer.endings(edit self, early: EarlyEndings, last: Phrase) -> List<List<Text>> {
+  count = early.phrases.size
+  turns = early.extra_passes.map(pick => pick % count) + List.filled_by(count, at => at) + [count]
+  body_end = copy self
+  var written = List<List<Text>>()
+  for at, phrase in early.phrases + [last] {
+    passes = List.filled_by(turns.size, pass => pass + 1).filter(pass => turns[pass - 1] == at)
+    @text.add("{if at == 0 { "|" } else { ":|" }}{passes.map(pass => "{pass}").join(",")}. ")
+    @meter = body_end.meter
+    @shares = body_end.shares
+    written.push(@phrase(phrase))
+  }
+
+  @text.add("||\n")
+  turns.map(turn => written[turn])
+}
+
+fn beat_text(bar: Int, number: Int, meter: Int, symbol: Str, starts_chord: Bool) -> Text {
+  "bar {bar}, {number}/{meter}: {if starts_chord { "new" } else { "held" }} {symbol}"
+}
+
+test "any tune that's written out properly is accepted, and has the beats that were meant" (
+  tune: Tune,
+) {
+  var writer = Writer {}, meant = List<Text>()
+  for part in tune { meant.append(writer.part(part)) }
+  sections = parse(writer.text)
+  expect form.beats(sections).map(
+    beat => beat_text(beat.bar, beat.number, beat.meter, beat.chord.symbol, beat.starts_chord)
+  ) == meant
+  expect form.beat_count(sections) == meant.size
 }
 
 test "damaged text is refused or read, and never panics" (position: u8, damage: Text) {
