@@ -3,7 +3,7 @@
 import random
 import ./contour
 import ./form { Bar, Beat, Count, Section }
-import ./note { Note, begins_well, does_its_job }
+import ./note { Note, begins_well, does_its_job, keeps_to_scale }
 import ./pitch { Pitch }
 import ./route
 import ./scale { Context }
@@ -43,6 +43,11 @@ pub fn plan(beats: [Beat], chorus_count: Count, seed: Int) -> List<List<Note>> {
     every at in 0..beats.size {
       is_played_well(beats, chorus, chorus_after(result, index), at)
     }
+  }
+
+  // Every scale step is in the scale of its own beat.
+  claim every chorus in result {
+    every at, here in scale.contexts(beats) { keeps_to_scale(here, chorus[at].job) }
   }
 
   // No bar takes the same route as it did one chorus earlier.
@@ -145,6 +150,7 @@ fn plan_chorus(
   claim result.size == beats.size
   claim every at in 0..beats.size { is_played_well(beats, result, following, at) }
   claim every at in 0..beats.size { is_fresh(beats, result, following, at) }
+  claim every at, here in contexts { keeps_to_scale(here, result[at].job) }
 
   // Each of these notes is replaced before it's read.
   var chorus = List.filled(beats.size, Note { pitch: pitch.lowest, job: :bass_note })

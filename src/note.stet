@@ -41,12 +41,18 @@ pub spec fn does_its_job(beat: Beat, note: Note, next_beat: Beat, next: Pitch?) 
     :chord_note(degree) => (degree is :root or beat.chord.tones.has(degree))
       and is_degree(note.pitch, beat.chord.root, degree)
     :scale_step(degree) => is_degree(note.pitch, beat.chord.root, degree)
+      and scale.suits(beat.chord, degree)
       and next is some(to)
       and 1 <= (to - note.pitch).abs() <= 2
     :approach(target) => next == some(target)
       and (target - note.pitch).abs() == 1
       and belongs_to(next_beat.chord, target)
   }
+}
+
+// A scale step has to come from the scale that was chosen for its beat.
+pub spec fn keeps_to_scale(here: Context, job: Job) -> Bool {
+  if job is :scale_step(degree) { here.steps.has(degree) } else { true }
 }
 
 // Returns the job of a pitch that the beat allows whatever comes next.
@@ -65,7 +71,9 @@ pub fn resting_job(beat: Beat, pitch: Pitch) -> Job? {
 // Returns none if the pitch can't be played on this beat, on the way to `next`.
 pub fn job_of(here: Context, pitch: Pitch, next_beat: Beat, next: Pitch?) -> Job? {
   claim if result is some(job) {
-    begins_well(here.beat, pitch) and does_its_job(here.beat, Note { pitch, job }, next_beat, next)
+    begins_well(here.beat, pitch)
+      and does_its_job(here.beat, Note { pitch, job }, next_beat, next)
+      and keeps_to_scale(here, job)
   }
 
   claim if class_of(pitch) == here.beat.chord.bottom().class() { result is not none }
@@ -94,6 +102,7 @@ pub fn options(here: Context, next_beat: Beat, next: Pitch?, avoid: Pitch?) -> L
   claim every note in result {
     begins_well(here.beat, note.pitch)
       and does_its_job(here.beat, note, next_beat, next)
+      and keeps_to_scale(here, note.job)
       and avoid != some(note.pitch)
   }
 

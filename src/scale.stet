@@ -5,7 +5,17 @@ import ./form { Beat }
 import ./pitch { Degree, Name, PitchClass }
 
 // A beat, with the notes of its scale that aren't in its chord.
-pub data Context { beat: Beat, steps: List<Degree> }
+pub type Context { pub readonly beat: Beat, pub readonly steps: List<Degree> }
+  claim every step in @steps { suits(@beat.chord, step) }
+
+// A step is never one of the chord's own notes, and never contradicts its symbol, as a major 7th
+// would under C7. Either the symbol names it, or it has no note of that letter.
+pub spec fn suits(chord: Chord, step: Degree) -> Bool {
+  step.half_steps != 0
+    and (every tone in chord.tones { tone.half_steps != step.half_steps })
+    and (chord.colors.has(step)
+      or every written in chord.tones + chord.colors { written.letters != step.letters })
+}
 
 pub fn Context.step_of(self, class: PitchClass) -> Degree? {
   @steps.first_where(step => @beat.chord.root.class_above(step) == class)
@@ -20,9 +30,19 @@ pub fn contexts(beats: [Beat]) -> List<Context> {
 }
 
 fn steps_by_beat(beats: [Beat]) -> List<List<Degree>> {
+  claim result.size == beats.size
+  claim every at, beat in beats {
+    every step in result[at] { suits(beat.chord, step) }
+  }
+
   var changes = List<Chord>(), change_of_beat = List<Int>()
-  for beat in beats {
-    if changes.last()?.symbol != beat.chord.symbol { changes.push(beat.chord) }
+  for at, beat in beats {
+    invariant change_of_beat.size == at
+    invariant every done, change in change_of_beat {
+      0 <= change < changes.size and changes[change] == beats[done].chord
+    }
+
+    if changes.last() != beat.chord { changes.push(beat.chord) }
     change_of_beat.push(changes.size - 1)
   }
 
@@ -43,9 +63,15 @@ fn hints(changes: [Chord], at: Int) -> List<Name> {
 }
 
 fn passing_steps(chord: Chord, hints: [Name]) -> List<Degree> {
+  claim every step in result { suits(chord, step) }
+
   written = chord.tones + chord.colors
   var steps = chord.colors
   for choices in open_choices(written) {
+    invariant every step in steps {
+      chord.colors.has(step) or every degree in written { degree.letters != step.letters }
+    }
+
     usual = choices.first() else continue
     if written.any(degree => degree.letters == usual.letters) { continue }
     hinted = hints.filter_map(hint => choices.first_where(step => chord.root.above(step) == hint))
@@ -57,6 +83,10 @@ fn passing_steps(chord: Chord, hints: [Name]) -> List<Degree> {
 
 // What each step from the 2nd to the 7th may be, if the symbol doesn't say. The usual one is first.
 fn open_choices(written: [Degree]) -> List<List<Degree>> {
+  claim every choices in result {
+    every step in choices { step.letters == choices[0].letters }
+  }
+
   if written.has(:sharp_five) { return [[:two], [:sharp_four], [:flat_seven]] }
   if written.has(:diminished_seven) { return [[:two], [:four], [:flat_six]] }
   if written.has(:flat_three) and written.has(:flat_five) {

@@ -29,3 +29,17 @@ test "the chords around it settle the open notes" {
 test "the symbol's own notes outrank its neighbors'" {
   expect first_scale("G13 | Cm | Dm7b5") == "G A B C D E F"
 }
+
+test "whatever comes next, a plain chord's scale has seven notes, one for each letter" {
+  for quality in ["", "m", "6", "7", "maj7", "m7", "m7b5", "7b9", "sus4", "5"] {
+    for root in "C Db D Eb E F F# G Ab A Bb B".words() {
+      for next_quality in ["", "m", "7", "m7b5", "dim7"] {
+        context = contexts(form.beats(chart.parse("C{quality} | {root}{next_quality}")))[0]
+        degrees = ([Degree.root] + context.beat.chord.tones + context.steps).sorted_by(
+          degree => degree.half_steps
+        )
+        expect degrees.map(degree => degree.letters) == [0, 1, 2, 3, 4, 5, 6]
+      }
+    }
+  }
+}
