@@ -3,6 +3,7 @@ import server/scenarios {
   CommandResult, check_all_or_nothing, read_file, read_file_bytes, run_command, start_command,
 }
 import ./ear
+import ./samples
 
 const tune = "|: Dm7 G7 |1. C A7 :|2. C\n"
 
@@ -75,14 +76,6 @@ test "a reader that goes away ends the tool with 141" with scenarios {
   })
 }
 
-// The MIDI number of a row's note, such as Bb1.
-fn pitch_in(row: Str) -> Int {
-  name = row[17..21].trim()
-  letter = "C.D.EF.G.A.B".find(name[0]) else panic("a row has a note")
-  octave = Int(name[name.size - 1] - '0')
-  12 * (octave + 1) + letter + name.count("#") - name.count("b")
-}
-
 test "the track plays the notes that the listing names" with scenarios {
   with_tool(() => {
     rows = beat_rows(
@@ -91,7 +84,8 @@ test "the track plays the notes that the listing names" with scenarios {
     sound = ear.samples(read_file_bytes("take.wav") else panic("the track is saved"))
     expect rows.size == 20 and sound.size == (4 + 20) * 25_200 + 88_200
     for at, row in rows {
-      expect ear.pitch_of(sound[(4 + at) * 25_200..][..25_200]) == pitch_in(row)
+      expect ear.pitch_of(sound[(4 + at) * 25_200..][..25_200])
+        == samples.pitch_named(row[17..21].trim())
     }
   })
 }

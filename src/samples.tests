@@ -1,0 +1,58 @@
+// Generated charts, whose notes are known without the help of the code that's being tested.
+
+// Each chord's notes are written out by hand, in half steps above its root.
+pub table Quality | suffix: Str | notes: List<Int> {
+  major           | ""          | [0, 4, 7]
+  six             | "6"         | [0, 4, 7, 9]
+  minor_seven     | "m7"        | [0, 3, 7, 10]
+  minor_major     | "m(maj7)"   | [0, 3, 7, 11]
+  seven           | "7"         | [0, 4, 7, 10]
+  sharp_nine      | "7#9"       | [0, 4, 7, 10]
+  major_seven     | "maj7"      | [0, 4, 7, 11]
+  half_diminished | "m7b5"      | [0, 3, 6, 10]
+  diminished      | "dim7"      | [0, 3, 6, 9]
+  augmented       | "+"         | [0, 4, 8]
+  altered         | "7alt"      | [0, 4, 10]
+  suspended       | "sus4"      | [0, 5, 7]
+  bare            | "5"         | [0, 7]
+}
+
+// The white keys, each at its number of half steps above C.
+const keyboard = "C.D.EF.G.A.B"
+
+// The MIDI number of a note such as Bb1.
+pub fn pitch_named(name: Str) -> Int {
+  letter = keyboard.find(name[0]) else panic("a note begins with its letter")
+  octave = Int(name[name.size - 1] - '0')
+  12 * (octave + 1) + letter + name.count("#") - name.count("b")
+}
+
+type Letter = c | d | e | f | g | a | b
+
+table Sign | text: Str {
+  natural  | ""
+  sharp    | "#"
+  flat     | "b"
+}
+
+pub data Key { letter: Letter, sign: Sign }
+
+fn Key.text(self) -> Text { "{@letter.name.upper_ascii()}{@sign.text}" }
+
+pub fn Key.class(self) -> Int { pitch_named("{@text()}0") % 12 }
+
+pub type Few = Int where 1 <= it <= 3
+pub data Change { root: Key, quality: Quality, bass: Key?, beats: Few }
+pub type SampleBar = List<Change> where 1 <= it.size <= 3
+pub type SampleChart = List<SampleBar> where 1 <= it.size <= 6
+
+fn Change.text(self) -> Text {
+  slash = if @bass is some(bass) { "/{bass.text()}" } else { "" }
+  "{@root.text()}{@quality.suffix}{slash}{" /".repeat(@beats - 1)}"
+}
+
+pub fn chart_text(bars: SampleChart) -> Text {
+  bars
+    .map(bar => "{bar.sum(change => change.beats)}/4 {bar.map(change => change.text()).join(" ")}")
+    .join(" | ")
+}
