@@ -1,6 +1,7 @@
 import ./chart
 import ./form
 import ./note { Job }
+import ./samples { Change, Few, SampleChart }
 
 fn sample(pitch: Pitch, job: Job) -> Note { Note { pitch, job } }
 
@@ -38,4 +39,113 @@ test "each row names its note and explains its job" {
 test "the last note of all is left to ring" {
   expect chorus_text(form.beats(chart.parse("1/4 C")), [[sample(36, :chord_note(:root))]], 0)
     .ends_with("root of C, left to ring\n")
+}
+
+test "a repeat of one bar is announced too" {
+  root = sample(36, :chord_note(:root))
+  expect chorus_text(form.beats(chart.parse("1/4 C :|")), [[root, root]], 0)
+    .contains("(repeat from bar 1)")
+}
+
+data Row { bar: Text, beat: Text, chord: Text, note: Text, plot: Text, job: Text }
+
+// Cuts a chorus's rows into columns, by the headings above them.
+fn rows_in(text: Str) -> List<Row> {
+  lines = text.lines()
+  starts = ["beat", "chord", "note", "E1", "job"].map(
+    title => lines[2].find_bytes(title) else panic("each column has a heading")
+  )
+  lines[3..].filter(row => not row.trim().starts_with("(")).map(row => Row {
+    bar: row[..starts[0]].trim(),
+    beat: row[starts[0]..starts[1]].trim(),
+    chord: row[starts[1]..starts[2]].trim(),
+    note: row[starts[2]..starts[3]].trim(),
+    plot: row[starts[3]..starts[4]],
+    job: row[starts[4]..],
+  })
+}
+
+// A beat as the chart's writer knows it.
+data Place { bar: Int, beat: Int, change: Change, is_start: Bool }
+
+fn places_in(bars: SampleChart) -> List<Place> {
+  var places = List<Place>()
+  for index, bar in bars {
+    var beat = 0
+    for change in bar {
+      for held in 0..change.beats {
+        beat += 1
+        places.push(Place { bar: index + 1, beat, change, is_start: held == 0 })
+      }
+    }
+  }
+
+  places
+}
+
+// Returns the words for the note's job, once it has checked that they're true of the row's note.
+fn checked_role(place: Place, row: Row, job: Job) -> Text {
+  change = place.change
+  interval = (samples.pitch_named(row.note) - change.root.class()) % 12
+  match job {
+    :bass_note => {
+      expect change.bass?.text() == row.note[..row.note.size - 1]
+      "written bass of {change.symbol()}"
+    }
+    :chord_note(degree) => {
+      expect interval == degree.half_steps and change.quality.notes.has(interval)
+      "{degree.label} of {change.symbol()}"
+    }
+    :scale_step(degree) => {
+      expect interval == degree.half_steps and not change.quality.notes.has(interval)
+      "scale step ({degree.label})"
+    }
+    :approach(_) => "half-step approach"
+  }
+}
+
+test "on any chart, each row has the planned note, and tells the truth about it and the next" (
+  bars: SampleChart,
+  is_repeated: Bool,
+  chorus_count: Few,
+  seed: Int,
+) {
+  beats = form.beats(chart.parse(samples.chart_text(bars) + if is_repeated { " :|" } else { "" }))
+  choruses = line.plan(beats, chorus_count, seed)
+  notes = choruses.flat_map(chorus => chorus)
+  rows = List
+    .filled_by(chorus_count, index => chorus_text(beats, choruses, index))
+    .flat_map(text => rows_in(text))
+  places = List.filled(chorus_count * if is_repeated { 2 } else { 1 }, places_in(bars))
+    .flat_map(pass => pass)
+  expect rows.size == places.size
+
+  roles = List.filled_by(rows.size, at => checked_role(places[at], rows[at], notes[at].job))
+  for at, row in rows {
+    place = places[at]
+    expect row.bar == if place.beat == 1 { "{place.bar}" } else { "" }
+    expect row.beat == "{place.beat}"
+    expect row.chord == if place.is_start { place.change.symbol() } else { "" }
+    expect samples.pitch_named(row.note) == notes[at].pitch
+    expect row.plot.count("o") == 1 and row.plot[notes[at].pitch - 28] == 'o'
+    if at + 1 == rows.size {
+      expect row.job == "{roles[at]}, left to ring"
+      continue
+    }
+
+    rise = notes[at + 1].pitch - notes[at].pitch
+    way = "{if rise < 0 { "down" } else { "up" }} to {rows[at + 1].note}"
+    landing = ", the {roles[at + 1]}"
+    steps_into_chord = places[at + 1].is_start and rise.abs() is 1 | 2
+    expect row.job
+      == roles[at] + match notes[at].job {
+        :approach(_) => " {way}{landing}"
+        :scale_step(_) => if steps_into_chord { " {way}{landing}" } else { " {way}" }
+        :bass_note | :chord_note(_) => if steps_into_chord {
+          ", stepping {way}{landing}"
+        } else {
+          ""
+        }
+      }
+  }
 }

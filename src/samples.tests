@@ -37,7 +37,7 @@ table Sign | text: Str {
 
 pub data Key { letter: Letter, sign: Sign }
 
-fn Key.text(self) -> Text { "{@letter.name.upper_ascii()}{@sign.text}" }
+pub fn Key.text(self) -> Text { "{@letter.name.upper_ascii()}{@sign.text}" }
 
 pub fn Key.class(self) -> Int { pitch_named("{@text()}0") % 12 }
 
@@ -46,10 +46,12 @@ pub data Change { root: Key, quality: Quality, bass: Key?, beats: Few }
 pub type SampleBar = List<Change> where 1 <= it.size <= 3
 pub type SampleChart = List<SampleBar> where 1 <= it.size <= 6
 
-fn Change.text(self) -> Text {
+pub fn Change.symbol(self) -> Text {
   slash = if @bass is some(bass) { "/{bass.text()}" } else { "" }
-  "{@root.text()}{@quality.suffix}{slash}{" /".repeat(@beats - 1)}"
+  "{@root.text()}{@quality.suffix}{slash}"
 }
+
+fn Change.text(self) -> Text { @symbol() + " /".repeat(@beats - 1) }
 
 pub fn chart_text(bars: SampleChart) -> Text {
   bars
