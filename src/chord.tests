@@ -42,6 +42,69 @@ test "extensions" {
   expect spelled("C7alt") == "C E Bb +Db +D# +Gb +Ab"
 }
 
+test "a 9, an 11 or a 13 has the seventh that a 7 would, over the same triad" {
+  (prefix, notes) = each(
+    ("C", "C E G Bb"),
+    ("Cmaj", "C E G B"),
+    ("CΔ", "C E G B"),
+    ("Cm", "C Eb G Bb"),
+    ("CmM", "C Eb G B"),
+    ("C+", "C E G# Bb"),
+    ("C+maj", "C E G# B"),
+    ("Cø", "C Eb Gb Bb"),
+    ("Cdim", "C Eb Gb A"),
+  )
+  expect spelled("{prefix}7") == notes
+  expect spelled("{prefix}9") == "{notes} +D"
+  expect spelled("{prefix}13") == "{notes} +D +A"
+  if prefix != "C" { expect spelled("{prefix}11") == "{notes} +D +F" }
+}
+
+test "each way to write a triad or a major seventh" {
+  expect spelled("C{each("min", "Min", "MIN", "mi", "Mi", "MI", "m", "-", "−")}7") == "C Eb G Bb"
+  expect spelled("C{each("dim", "o", "°", "º")}7") == "C Eb Gb A"
+  expect spelled("C{each("ø", "Ø", "h")}") == "C Eb Gb Bb"
+  expect spelled("C{each("Δ", "∆", "△", "^")}") == "C E G B"
+}
+
+test "each way to write maj, which never makes a chord minor" {
+  major = each("maj", "Maj", "MAJ", "ma", "Ma", "MA", "M")
+  expect spelled("C{major}{each("9", "11", "13")}").starts_with("C E G B +D")
+  expect spelled("C{major}7") == "C E G B"
+  expect spelled("Cm({each("maj", "Maj", "M")}7)") == "C Eb G B"
+}
+
+test "each alteration changes its own note, and no other" {
+  (spellings, notes) = each(
+    ("b9 -9", "C E G Bb +Db"),
+    ("add9 add2 9 2", "C E G Bb +D"),
+    ("#9 +9", "C E G Bb +D#"),
+    ("add11 add4 11", "C E G Bb +F"),
+    ("#11 +11 #4", "C E G Bb +F#"),
+    ("b13 -13 b6", "C E G Bb +Ab"),
+    ("add13 add6 13", "C E G Bb +A"),
+    ("sus2", "C D G Bb"),
+    ("sus4 sus", "C F G Bb"),
+    ("b5 -5", "C E Gb Bb"),
+    ("#5 +5 + aug", "C E G# Bb"),
+    ("no3 omit3", "C G Bb"),
+    ("no5 omit5", "C E Bb"),
+  )
+  for spelling in spellings.words() {
+    expect spelled("C7{spelling}") == notes and spelled("C7({spelling})") == notes
+  }
+}
+
+test "alt and omit need no number" {
+  expect spelled("Calt") == spelled("C7alt")
+  expect spelled("Comit3") == "C G"
+}
+
+test "a flat after the letter belongs to the root" {
+  expect spelled("Cb5") == "Cb Gb"
+  expect spelled("C(b5)") == "C E Gb"
+}
+
 test "a slash names the bass note, except in 6/9" {
   expect spelled("C/E") == "C E G /E"
   expect spelled("Dm7/Ab") == "D F A C /Ab"
