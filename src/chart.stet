@@ -1,4 +1,6 @@
 // Reads a chord chart. Whatever could be played in two ways is refused, with its line and column.
+must only panic explicitly
+
 import scan
 import ./form { Bar, Count, Ending, Passes, Section, Slot }
 import ./tokens { Barline, Sign }
@@ -10,12 +12,13 @@ fn mistake(message: Str) -> Mistake { Mistake { message } }
 
 // Gathers the signs between two barlines into a bar.
 type BarReader {
-  count: Int = 0,
+  count: Size = 0,
   previous: Bar? = none,  // the bar that this one takes its meter from, and that % and / refer to
   meter: Count? = none,
   slots: List<Slot> = [],
   is_copy: Bool = false,
 }
+  claim form.holds_match(@slots)
 
 const copy_is_alone = "% stands for a whole bar, so it can't share one"
 
@@ -27,6 +30,10 @@ fn BarReader.set_meter(edit self, meter: Count) {
 }
 
 fn BarReader.add(edit self, take slot: Slot) {
+  proved require not slot.is_held
+    or @slots.is_empty()
+    or @slots[@slots.size - 1].chord == slot.chord
+
   if @is_copy { fail mistake(copy_is_alone) }
   @slots.push(slot)
 }
@@ -54,8 +61,9 @@ fn BarReader.finish(edit self) -> Bar? {
     )
   }
 
-  bar = Bar { number: @count + 1, meter, slots: @slots }
-  self = BarReader { count: bar.number, previous: bar }
+  number = Size.of(@count + 1) else panic("a chart has fewer bars than bytes")
+  bar = Bar { number, meter, slots: @slots }
+  self = BarReader { count: number, previous: bar }
   bar
 }
 
@@ -77,6 +85,7 @@ type ChartReader {
   before_endings: Bar? = none,
   expects_bar: Bool = false,  // whether a barline on this line has begun a bar
 }
+  claim if @place is :in_ending { @endings.size > 0 }
 
 fn ChartReader.read(edit self, take sign: Sign) {
   match sign {
@@ -176,6 +185,7 @@ fn ChartReader.keep_section(edit self, take section: Section) {
 
 // Each pass needs exactly one ending, and only the last pass may leave the repeat.
 fn count_passes(endings: [Ending]) -> Count {
+  proved require endings.size > 0
   claim if succeeds { form.take_turns(endings, result) }
 
   if endings.any(ending => ending.bars.is_empty()) { fail mistake("an ending has no bars") }

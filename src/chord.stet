@@ -1,4 +1,6 @@
 // Reads chord symbols, such as Bbmaj7, F#m7b5 and C7(#9)/E.
+must only panic explicitly
+
 import scan { Scanner }
 import ./pitch { Accidental, Degree, Letter, Name, PitchClass }
 

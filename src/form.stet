@@ -13,7 +13,7 @@ pub data Bar {
   slots: List<Slot>,
 } where slots.size > 0 and meter % slots.size == 0 and holds_match(slots)
 
-fn holds_match(slots: [Slot]) -> Bool {
+pub fn holds_match(slots: [Slot]) -> Bool {
   every at in 1..slots.size {
     not slots[at].is_held or slots[at].chord == slots[at - 1].chord
   }

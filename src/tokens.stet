@@ -1,4 +1,6 @@
 // Splits a chart's text into chords, barlines and other signs.
+must only panic explicitly
+
 import scan { Scanner }
 import ./chord { Chord }
 import ./form { Count, Passes }
@@ -75,7 +77,7 @@ fn read_word(edit scanner: Scanner) -> Sign {
   word = scanner.eat_until_one_of(word_end)
   if word == "/" { return :hold }
   if word == "%" { return :same_bar }
-  if word[0].is_digit() {
+  if word.get(0) is some(first) and first.is_digit() {
     if parse_meter(word) is some(meter) { return :meter(meter) }
     if parse_passes(word) is some(passes) { return :ending(passes) }
     fail scanner.error_at(
