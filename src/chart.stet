@@ -191,6 +191,7 @@ fn count_passes(endings: [Ending]) -> Count {
   if endings.any(ending => ending.bars.is_empty()) { fail mistake("an ending has no bars") }
   passes = endings.flat_map(ending => ending.passes).sorted()
   for index, pass in passes {
+    // The sorted passes count up from 1, with no gap and none twice.
     invariant every done in 0..index { passes[done] == done + 1 }
 
     if pass <= index { fail mistake("ending {pass} is written twice") }
@@ -215,11 +216,13 @@ fn count_passes(endings: [Ending]) -> Count {
   times
 }
 
+// A list that counts up from 1 has each of its numbers once.
 proof fn counted_once(passes: [Count], pass: Int) {
   require every at, number in passes { number == at + 1 }
   claim passes.count(number => number == pass) == if 1 <= pass <= passes.size { 1 } else { 0 }
 }
 
+// A pass that's mentioned just once has just one ending.
 proof fn written_once(endings: [Ending], pass: Int) {
   spec mentions = endings.flat_map(ending => ending.passes).count(number => number == pass)
   claim if mentions <= 1 {

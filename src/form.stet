@@ -138,7 +138,6 @@ fn Section.pass(self, pass: Int) -> List<Bar> {
         []
       })
 
-    invariant if @endings[..at].count(done => is_written_for(done, pass)) == 0 { bars == @body }
     invariant if @endings[..at].count(done => is_written_for(done, pass)) == 1 {
       any done in @endings[..at] { is_written_for(done, pass) and bars == @body + done.bars }
     }
@@ -157,7 +156,6 @@ fn Section.unfold(self) -> List<Bar> {
 
   var bars = List<Bar>()
   for pass in 1..@times + 1 {
-    invariant bars == range_list(1, pass).flat_map(done => pass_through(self, done))
     invariant every ending in @endings {
       if ending.passes[0] < pass {
         every bar in ending.bars { bars.has(bar) }

@@ -60,8 +60,6 @@ pub fn plan(beats: [Beat], chorus_count: Count, seed: Int) -> List<List<Note>> {
   aims = contour.draw(beats.size * chorus_count, edit rng)
   var choruses = List.filled(chorus_count, List<Note>())
   for index in reverse 0..chorus_count {
-    invariant every done in index..chorus_count { choruses[done].size == beats.size }
-
     wishes = taste.wishes(beats, aims[index * beats.size..], choruses[index + 1..], edit rng)
     choruses[index] = plan_chorus(beats, contexts, wishes, chorus_after(choruses, index))
   }
@@ -104,15 +102,14 @@ proof fn plays_the_bar(bars: [Bar], place: Int, beats: [Beat], choruses: [List<N
   claim opens_well(bars, place, choruses) and varies(bars, place, choruses)
 
   start = form.downbeat(bars, place)
-  fork = start + min(1, bars[place].meter - 1)
   prove every index, chorus in choruses {
     is_played_well(beats, chorus, chorus_after(choruses, index), start)
   }
 
+  // Two choruses part on the bar's second beat, or on its only one.
+  fork = start + min(1, bars[place].meter - 1)
   prove every index in 1..choruses.size {
     choruses[index - 1].get(fork)?.pitch != choruses[index].get(fork)?.pitch
-  } by {
-    prove is_fresh(beats, choruses[index - 1], chorus_after(choruses, index - 1), fork)
   }
 }
 

@@ -36,8 +36,7 @@ fn steps_by_beat(beats: [Beat]) -> List<List<Degree>> {
   }
 
   var changes = List<Chord>(), change_of_beat = List<Int>()
-  for at, beat in beats {
-    invariant change_of_beat.size == at
+  for beat in beats {
     invariant every done, change in change_of_beat {
       0 <= change < changes.size and changes[change] == beats[done].chord
     }
