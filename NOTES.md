@@ -10,7 +10,8 @@
 
 ## Rules that must always hold
 1. Every bar has exactly its number of beats, with one note on each.
-2. Repeats and endings are taken in order, in every chorus.
+2. Repeats and endings are taken in order, in every chorus. Where there are endings, each pass has
+   exactly one.
 3. Each chord begins on one of its own notes, or on its written bass note.
 4. The line stays in the bass's range.
 5. Every approach note resolves by a half step to its target, on the next beat.
@@ -21,7 +22,8 @@
 - A slash chord always begins on its bass note. Other chords usually begin on the root, and
   otherwise on another of their notes. Ninths and above are only passed through.
 - A chord that's held over a barline begins again there, so every downbeat is a chord note.
-- The chords on either side settle the scale notes that a symbol leaves open.
+- The chords on either side settle the scale notes that a symbol leaves open. A scale step never
+  contradicts the symbol.
 - C11 is played as C9sus4, and an alt chord has no fifth. Cb5 is C flat with no third, so write
   C(b5) for the other meaning.
 - A bar whose chords and slashes don't divide its beats evenly is refused, as is an empty bar.
@@ -39,4 +41,4 @@
   length is limited only by the WAV format, to about 13 and a half hours.
 - The track replaces any file of its name, unless that file is the chart that's named.
 - The same chart, seed and number of choruses give the same notes, at any tempo. Another number of
-  choruses changes them all.
+  choruses gives another line, from the first chorus on.

@@ -47,24 +47,48 @@ have to be written out.
 ## What's proved, and what's tested
 
 Proved, for any bars, repeats and endings once they've been read:
-- Every bar has exactly its number of beats, and each chord in it starts on its own beat.
-- Each pass of a repeat is followed by that pass's ending, in order, and no bar is lost.
-- Every chorus has one note for each beat, and there's always a note that the rules allow.
-- Each chord begins on one of its own notes, and a slash chord on its written bass note.
-- Every approach note moves by a half step to its target on the next beat, even into the next
-  chorus, and that target is a note of the chord there.
-- A note that's planned as a chord's root, 3rd or other degree is that note, and a scale step moves
-  on by a half or whole step.
-- A bar's second beat (or its only one) is never the same pitch as in the chorus before.
-- The sample that's worked out for a beat's start is less than one sample from its true time.
+- **Bars.** Every bar has exactly its number of beats. Each chord lasts for its share of the bar,
+  and starts on the first beat of that share. Every downbeat starts a chord, and the chord never
+  changes without starting.
+- **Repeats.** If a repeat has endings, every pass has exactly one, and is followed by it. The
+  passes come in order, and no bar is lost.
+- **Notes.** Every chorus has one note for each beat, and there's always a note that the rules
+  allow. Each chord begins on one of its own notes, and a slash chord on its written bass note.
+- **Approaches.** Every approach note moves by a half step to its target on the next beat, even into
+  the next chorus, and that target is a note of the chord there, or its written bass.
+- **Other jobs.** A note that's planned as a chord's root, 3rd or other degree is that note. A scale
+  step is in the scale that was chosen for its beat, and moves on by a half or whole step. It's
+  never the root or a tone of the chord, and never contradicts the symbol, as a B would under C7.
+- **Variety.** No bar has the same pitches as in the chorus before. They differ on its second beat,
+  or its only one, though perhaps only by an octave.
+- **Time.** The bass plucks each planned note once, in order, after one bar's count-in, and less
+  than one sample from its true time. That proof stops at the mixer, and the samples in the file are
+  only tested.
+- **Options.** One line is planned, from the chart that was read, with the seed and the number of
+  choruses that were given. The track and the listing are given that same line, and the track is
+  given the tempo. What they then write is only tested.
 
-The range, E1 to G3, is part of a pitch's type, so a note outside it can't exist.
+The range, E1 to G3, is part of a pitch's type, so a note outside it can't exist. It's also proved
+that no text makes the reader's own code overflow, index out of range, or build a bar that its
+chords don't divide evenly.
+
+Checked as it runs: that the track fits in a WAV file, before anything is planned or saved. Outside
+the reader, an index or a sum that isn't proved safe is checked too, and would stop the command.
 
 Only tested:
-- Reading the chart, and which notes a chord symbol means. The order of bars is compared with a
-  model of a player's reading, on every short chart and on generated longer ones.
+- Which bars and repeats a chart's text means. Generated tunes are written out, and have to be
+  accepted and read back beat by beat. The order of bars is also compared with a model of a player's
+  reading, on every short chart and on generated longer ones.
+- Which notes a chord symbol means, and where each letter and degree lies. The proofs take these on
+  trust, and the tests compare them with notes that are written out by hand.
 - Taste: the choice of scales, mostly stepwise motion, the mix of jobs, the long climbs and
   descents, and how much choruses differ.
-- The listing's words, and the sound. The tests listen to the WAV for each listed pitch on its beat,
-  for the cymbal's pattern and for clipping.
-- That a failed save never leaves half a track. slow/longest.sh makes the longest track possible.
+- That another seed gives another line, and another tempo the same one.
+- The listing. On generated charts, each row's bar, beat, chord, note, plot, job and target are read
+  back and compared with the plan. The lines that announce a repeat or an ending have fixed
+  examples.
+- The sound. The tests listen to the WAV for each listed pitch on its beat, for tuning and for
+  clipping, and for each click, cymbal, accent and hi-hat on its exact sample, in meters from 1/4 to
+  5/4.
+- That a failed save never leaves half a track, and that the track never replaces the named chart.
+  slow/longest.sh makes the longest track possible.
