@@ -36,6 +36,13 @@ cmp practice.wav again.wav
 expect_exit 0 "$PROGRAM" tune --seed 2 -o other.wav
 if cmp -s practice.wav other.wav; then echo "--seed 2 gave the track of seed 1"; exit 1; fi
 
+# A chart on standard input isn't overwritten, whether it's redirected or piped.
+cp tune kept
+expect_exit 2 "$PROGRAM" -o tune < tune
+cat tune | expect_exit 2 "$PROGRAM" -o tune
+expect_text err 'the track would overwrite the chart'
+cmp tune kept
+
 # A listing that can't be written is reported, and the track is saved all the same.
 if [ -c /dev/full ]; then
   expect_exit 3 sh -c '"$PROGRAM" tune -o unlisted.wav > /dev/full'
