@@ -1,6 +1,7 @@
 // These tests run the real main on a simulated machine.
 import server/scenarios {
   CommandResult, check_all_or_nothing, read_file, read_file_bytes, run_command, start_command,
+  write_file,
 }
 import ./ear
 import ./samples
@@ -95,6 +96,40 @@ test "the track never replaces the chart" with scenarios {
     expect run_command("tune -o ./tune")
       == CommandResult { exit_code: 2, stderr: "walkbass: the track would overwrite the chart\n" }
     expect read_file("tune") == tune
+  })
+}
+
+type Source = by_name | by_dash | by_default
+
+test "however a chart gets to the command, the track never takes its place" (
+  bars: samples.SampleChart,
+  has_windows_marks: Bool,
+  source: Source,
+  names_out: Bool,
+) with scenarios {
+  plain = samples.chart_text(bars)
+  text = if has_windows_marks { "\u{feff}{plain}\r\n" } else { plain }
+  (file, out) = if names_out { ("song", "-o ./song") } else { ("practice.wav", "") }
+  (operand, input) = match source {
+    :by_name => (file, "")
+    :by_dash => ("-", text[..])
+    :by_default => ("", text[..])
+  }
+
+  with_tool(() => {
+    write_file(file, text)
+    result = run_command("{operand} {out} -c 1 -t 1000", input)
+    expect read_file_bytes(file) == text.bytes
+    expect result
+      == CommandResult { exit_code: 2, stderr: "walkbass: the track would overwrite the chart\n" }
+  })
+}
+
+test "a file that only has the chart's size is replaced" with scenarios {
+  with_tool(() => {
+    write_file("song", "F")
+    expect run_command("-c 1 -t 1000 -o song", input: "C").exit_code == 0
+    expect read_file_bytes("song")?.starts_with("RIFF") == true
   })
 }
 
