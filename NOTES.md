@@ -39,6 +39,7 @@
 - The bass is tuned to A at 440 Hz.
 - The tempo is a whole number from 1 to 1000, since faster notes are too short to have a pitch. The
   length is limited only by the WAV format, to about 13 and a half hours.
-- The track replaces any file of its name, unless that file is the chart that's named.
+- The track replaces any file of its name, unless that file holds the very chart that was read,
+  whether by name or from standard input.
 - The same chart, seed and number of choruses give the same notes, at any tempo. Another number of
   choruses gives another line, from the first chorus on.

@@ -90,5 +90,5 @@ Only tested:
 - The sound. The tests listen to the WAV for each listed pitch on its beat, for tuning and for
   clipping, and for each click, cymbal, accent and hi-hat on its exact sample, in meters from 1/4 to
   5/4.
-- That a failed save never leaves half a track, and that the track never replaces the named chart.
+- That a failed save never leaves half a track, and that the track never replaces the chart.
   slow/longest.sh makes the longest track possible.

@@ -33,12 +33,22 @@ fn bad_input(message: Str) -> Failure { Failure { exit_code: 2, message } }
 
 fn lost_output(message: Str) -> Failure { Failure { exit_code: 3, message } }
 
-fn read_chart(path: Path?) -> List<form.Section> {
+data Chart { bytes: List<u8>, sections: List<form.Section> }
+
+fn read_chart(path: Path?) -> Chart {
   bytes = io.reader_or_stdin(path).read_all() catch e { fail bad_input("{e}") }
   text = bytes.utf8() else fail bad_chart("the chart isn't UTF-8 text")
-  chart.parse(text) catch e {
+  sections = chart.parse(text) catch e {
     fail bad_chart("line {e.line}, column {e.column}: {e.message}")
   }
+
+  Chart { bytes, sections }
+}
+
+// Goes by the file's contents, since a chart on standard input has no name to compare.
+fn holds_chart(path: Path, tune: Chart) -> Bool {
+  stat = io.stat(path) else return false
+  stat.kind is :file and stat.size == tune.bytes.size and io.read(path) == tune.bytes
 }
 
 // Returns none if the whole track wouldn't fit in a WAV file.
@@ -55,7 +65,7 @@ fn run(options: Options) {
   claim before line.plan(planned_beats, chorus_count, seed) {
     chorus_count == options.choruses
       and seed == options.seed
-      and any read_chart(_) returned chart_read { planned_beats == form.beats(chart_read) }
+      and any read_chart(_) returned chart_read { planned_beats == form.beats(chart_read.sections) }
   }
 
   // The track and the listing are both made from that one line.
@@ -72,14 +82,13 @@ fn run(options: Options) {
     }
   }
 
-  source = options.chart?.path()
   out: Path = options.out?.path() else "practice.wav"
-  sections = read_chart(source)
-  if source is some(path) and (io.is_same_file(path, out) catch e { fail lost_output("{e}") }) {
+  tune = read_chart(options.chart?.path())
+  if (holds_chart(out, tune) catch e { fail lost_output("{e}") }) {
     fail bad_input("the track would overwrite the chart")
   }
 
-  beats = chorus_beats(sections, options.choruses, options.tempo) else fail bad_input(
+  beats = chorus_beats(tune.sections, options.choruses, options.tempo) else fail bad_input(
     "the track would be over 13 and a half hours, which is too long for a WAV file"
   )
   choruses = line.plan(beats, options.choruses, options.seed)

@@ -43,6 +43,12 @@ cat tune | expect_exit 2 "$PROGRAM" -o tune
 expect_text err 'the track would overwrite the chart'
 cmp tune kept
 
+# Nor is one that the track's name is a link to.
+ln -s tune link.wav
+expect_exit 2 "$PROGRAM" tune -o link.wav
+expect_exit 2 "$PROGRAM" -o link.wav < tune
+cmp tune kept
+
 # A listing that can't be written is reported, and the track is saved all the same.
 if [ -c /dev/full ]; then
   expect_exit 3 sh -c '"$PROGRAM" tune -o unlisted.wav > /dev/full'
