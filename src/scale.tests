@@ -30,6 +30,14 @@ test "the symbol's own notes outrank its neighbors'" {
   expect first_scale("G13 | Cm | Dm7b5") == "G A B C D E F"
 }
 
+test "a minor chord stays minor when its third is suspended" {
+  expect first_scale("Am7sus4 | G") == "A B C D E F# G"
+}
+
+test "a suspended chord keeps its 4th when it's said to have no third" {
+  expect first_scale("C7sus4(no3) | D7") == "C D E F G A Bb"
+}
+
 test "whatever comes next, a plain chord's scale has seven notes, one for each letter" {
   for quality in ["", "m", "6", "7", "maj7", "m7", "m7b5", "7b9", "sus4", "5"] {
     for root in "C Db D Eb E F F# G Ab A Bb B".words() {
