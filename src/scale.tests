@@ -51,3 +51,69 @@ test "whatever comes next, a plain chord's scale has seven notes, one for each l
     }
   }
 }
+
+// What each piece of a symbol says, in half steps above the root: the notes that it names, and
+// those that a player who saw it would hear as wrong. These are written out by hand.
+table Kind        | text: Str | names: List<Int> | rules_out: List<Int> {
+  major           | ""        | []               | []
+  six             | "6"       | [9]              | [8]
+  seven           | "7"       | [10]             | [11]
+  eleven          | "11"      | [2, 5, 10]       | [1, 6, 11]
+  thirteen        | "13"      | [9, 10]          | [8, 11]
+  major_seven     | "maj7"    | [11]             | [10]
+  minor           | "m"       | [3]              | [4]
+  minor_six       | "m6"      | [3, 9]           | [4, 8]
+  minor_seven     | "m7"      | [3, 10]          | [4, 11]
+  minor_nine      | "m9"      | [2, 3, 10]       | [1, 4, 11]
+  minor_major     | "m(maj7)" | [3, 11]          | [4, 10]
+  minor_maj       | "m(maj)"  | [3, 11]          | [4, 10]
+  augmented       | "+"       | [8]              | [7]
+  diminished      | "dim"     | [3, 6]           | [4, 7]
+  full_diminished | "dim7"    | [3, 6, 9]        | [4, 7, 10]
+  half_diminished | "ø"       | [3, 6, 10]       | [4, 7, 11]
+}
+
+table Alteration | text: Str | names: List<Int> | rules_out: List<Int> {
+  sus_two        | "sus2"    | [2]              | [1]
+  sus_four       | "sus4"    | [5]              | [6]
+  no_third       | "no3"     | []               | []
+  no_fifth       | "no5"     | []               | []
+  flat_five      | "b5"      | [6]              | [7]
+  sharp_five     | "#5"      | [8]              | [7]
+  flat_nine      | "b9"      | [1]              | [2]
+  nine           | "add9"    | [2]              | [1]
+  sharp_nine     | "#9"      | [3]              | [2]
+  eleven         | "add11"   | [5]              | [6]
+  sharp_eleven   | "#11"     | [6]              | [5]
+  flat_thirteen  | "b13"     | [8]              | [9]
+  altered        | "alt"     | [1, 3, 6, 8]     | [2, 7, 9]
+}
+
+// The notes that the bass may rest on or pass through, in half steps above the first chord's root.
+fn first_notes(text: Str) -> List<Int> {
+  context = contexts(form.beats(chart.parse(text)))[0]
+  (context.beat.chord.tones + context.steps).map(degree => Int(degree.half_steps))
+}
+
+test "the bass heeds every piece of a symbol, whatever follows it in the symbol or the chart" {
+  // These pull the open notes of C's scale flat and sharp.
+  next = each("C", "Dbmaj7", "Eb7", "D7", "E7")
+  var unheeded = List<Text>()
+  for kind in Kind.all {
+    for first in Alteration.all {
+      for second in Alteration.all {
+        named = kind.names + first.names + second.names
+        ruled_out = kind.rules_out + first.rules_out + second.rules_out
+        symbol = "C{kind.text}({first.text},{second.text})"
+        notes = first_notes("{symbol} | {next}")
+
+        // Where one piece names a note that another rules out, the bass may play it or not.
+        has_wrong_note = notes.any(note => ruled_out.has(note) and not named.has(note))
+        lacks_note = named.any(note => not ruled_out.has(note) and not notes.has(note))
+        if has_wrong_note or lacks_note { unheeded.push(symbol) }
+      }
+    }
+  }
+
+  expect unheeded == []
+}
