@@ -26,6 +26,8 @@
   contradicts the symbol.
 - C11 is played as C9sus4, and an alt chord has no fifth. Cb5 is C flat with no third, so write
   C(b5) for the other meaning.
+- A note that a symbol spells out and then displaces is still passed through, so Cm7sus4 has an Eb
+  in its scale, and no E. Cm(maj) is Cm(maj7).
 - A bar whose chords and slashes don't divide its beats evenly is refused, as is an empty bar.
   N.C. is refused too, since every beat has a note.
 - A `:|` with no `|:` goes back to the top, or to the end of the last repeat. Repeats don't nest.

@@ -29,6 +29,28 @@ data Stack {
   colors: List<Degree> = [],
 }
 
+// An altered color replaces the plain one that the chord's number implied, as in C13b9.
+fn Stack.add_color(edit self, degree: Degree) {
+  @colors.retain(other => other.letters != degree.letters or other is not :two | :four | :six)
+  @colors.push_unique(degree)
+}
+
+// A tone that the symbol spelled out stays in the scale when a later sign takes its place, so that
+// Cm7sus4 is still minor. A major third and a perfect fifth were only assumed.
+fn Stack.keep_as_color(edit self, tone: Degree?) {
+  if tone is some(degree) and degree is not :three | :five { @colors.push_unique(degree) }
+}
+
+fn Stack.set_third(edit self, third: Degree?) {
+  if @third != third { @keep_as_color(@third) }
+  @third = third
+}
+
+fn Stack.set_fifth(edit self, fifth: Degree?) {
+  if @fifth != fifth { @keep_as_color(@fifth) }
+  @fifth = fifth
+}
+
 type Triad = major | minor | augmented | diminished | half_diminished
 
 pub fn parse(symbol: Str) -> Chord? {
@@ -95,7 +117,8 @@ fn read_quality(edit scanner: Scanner) -> Stack {
     :half_diminished => Stack { third: :flat_three, fifth: :flat_five, top: :flat_seven }
   }
 
-  // A triangle is a major seventh even with no number, but "Cmaj" is only a triad.
+  // A triangle is a major seventh even with no number, as is the "maj" of "Cm(maj)". But "Cmaj" is
+  // only a triad.
   has_triangle = eat_any(edit scanner, "Δ ∆ △ ^")
   is_major = has_triangle or eat_any(edit scanner, "maj Maj MAJ Ma MA ma M (maj (Maj (M")
   seventh: Degree = if is_major {
@@ -120,7 +143,7 @@ fn read_quality(edit scanner: Scanner) -> Stack {
   } else if scanner.eat("13") {
     stack.top = seventh
     stack.colors = [:two, :six]
-  } else if has_triangle {
+  } else if has_triangle or (is_major and stack.third == :flat_three) {
     stack.top = seventh
   } else if triad is :major and scanner.eat("5") {
     stack.third = none
@@ -144,31 +167,28 @@ fn read_alteration(edit scanner: Scanner, edit stack: Stack) -> Bool {
   if eat_any(edit scanner, "( ) ,") { return true }
   for color in Color.all {
     if eat_any(edit scanner, color.spellings) {
-      // An altered color replaces the plain one that the chord's number implied, as in C13b9.
-      stack.colors.retain(
-        other => other.letters != color.degree.letters or other is not :two | :four | :six
-      )
-      stack.colors.push(color.degree)
+      stack.add_color(color.degree)
       return true
     }
   }
 
   if scanner.eat("sus2") {
-    stack.third = :two
+    stack.set_third(:two)
   } else if eat_any(edit scanner, "sus4 sus") {
-    stack.third = :four
+    stack.set_third(:four)
   } else if eat_any(edit scanner, "b5 -5") {
-    stack.fifth = :flat_five
+    stack.set_fifth(:flat_five)
   } else if eat_any(edit scanner, "#5 +5 + aug") {
-    stack.fifth = :sharp_five
+    stack.set_fifth(:sharp_five)
   } else if eat_any(edit scanner, "no3 omit3") {
-    stack.third = none
+    // A suspended chord has no third already.
+    if stack.third is some(:three | :flat_three) { stack.set_third(none) }
   } else if eat_any(edit scanner, "no5 omit5") {
-    stack.fifth = none
+    stack.set_fifth(none)
   } else if scanner.eat("alt") {
-    stack.fifth = none
+    stack.set_fifth(none)
     stack.top = stack.top else :flat_seven
-    stack.colors = [:flat_two, :sharp_two, :flat_five, :flat_six]
+    for degree in [Degree.flat_two, :sharp_two, :flat_five, :flat_six] { stack.add_color(degree) }
   } else {
     return false
   }

@@ -17,7 +17,7 @@ test "each kind of chord has its own notes, however it's written" {
 test "sevenths" {
   expect spelled(each("Bbmaj7", "BbM7", "Bbma7", "B♭Δ", "Bb^7")) == "Bb D F A"
   expect spelled(each("F#m7b5", "F♯ø", "F#ø7", "F#-7(b5)", "F#h7")) == "F# A C E"
-  expect spelled(each("Cm(maj7)", "CmM7", "C-Δ", "Cminmaj7")) == "C Eb G B"
+  expect spelled(each("Cm(maj7)", "CmM7", "C-Δ", "Cminmaj7", "Cm(maj)")) == "C Eb G B"
 }
 
 test "sixths, suspensions and altered fifths" {
@@ -93,6 +93,17 @@ test "each alteration changes its own note, and no other" {
   for spelling in spellings.words() {
     expect spelled("C7{spelling}") == notes and spelled("C7({spelling})") == notes
   }
+}
+
+test "a tone that's written and then displaced is still passed through" {
+  expect spelled("Cm7sus4") == "C F G Bb +Eb"
+  expect spelled("Csus2sus4") == "C F G +D"
+  expect spelled("C7(b5,#5)") == "C E G# Bb +Gb"
+  expect spelled("Cø(no5)") == "C Eb Bb +Gb"
+}
+
+test "no3 takes nothing from a suspended chord" {
+  expect spelled("C7sus4(no3)") == spelled("C7sus4")
 }
 
 test "alt and omit need no number" {
