@@ -29,6 +29,10 @@ test "a line's end is a barline, and a line that starts with # is a comment" {
     == "C . . . | F . . . | G . . ."
 }
 
+test "a carriage return ends a line by itself" {
+  expect played("C | F\rG | A\r") == "C . . . | F . . . | G . . . | A . . ."
+}
+
 test "a mistake in a bar is reported where it is" {
   expect played("C |\nF | H7") == "2:5 'H7' isn't a chord"
   expect played("C7 #9") == "1:4 '#9' isn't a chord"
