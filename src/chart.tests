@@ -301,6 +301,27 @@ test "any tune that's written out properly is accepted, and has the beats that w
   expect form.beat_count(sections) == meant.size
 }
 
+// Every way to end a line that Unicode has.
+table LineEnd         | text: Str {
+  lf                  | "\n"
+  cr_lf               | "\r\n"
+  cr                  | "\r"
+  vertical_tab        | "\u{b}"
+  form_feed           | "\u{c}"
+  next_line           | "\u{85}"
+  line_separator      | "\u{2028}"
+  paragraph_separator | "\u{2029}"
+}
+
+test "a chart has the same bars, or the same mistake in the same place, however its lines end" (
+  tune: Tune,
+) {
+  var writer = Writer {}
+  for part in tune { _ = writer.part(part) }
+  text = "# A title\n{writer.text}\n{each("G", "G A B", "H7")}\n"
+  for end in LineEnd.all { expect played(text.replace("\n", end.text)) == played(text) }
+}
+
 test "damaged text is refused or read, and never panics" (position: u8, damage: Text) {
   chart = "3/4 |: C6/9 | F / G7(b9) |1,2. % :|3. Bb/D || A :| x3"
   at = Int(position) % chart.size
