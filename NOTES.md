@@ -30,6 +30,7 @@
   in its scale, and no E. Cm(maj) is Cm(maj7).
 - A bar whose chords and slashes don't divide its beats evenly is refused, as is an empty bar.
   N.C. is refused too, since every beat has a note.
+- A line may end with LF, CR LF, CR or any other of Unicode's line ends.
 - A `:|` with no `|:` goes back to the top, or to the end of the last repeat. Repeats don't nest.
 - The last ending runs to the next `||`, `|]` or `|:`, or to the end. Every chorus takes every
   repeat and ending.

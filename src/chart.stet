@@ -230,7 +230,8 @@ proof fn written_once(endings: [Ending], pass: Int) {
   }
 }
 
-pub fn parse(text: Str) -> List<Section> {
+pub fn parse(typed: Str) -> List<Section> {
+  text = tokens.with_plain_line_ends(typed)
   scanner = scan.new(text)
   var reader = ChartReader {}
   for token in tokens.read(text) {

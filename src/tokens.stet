@@ -23,10 +23,20 @@ pub type Sign =
 
 pub data Token { sign: Sign, offset: Size }
 
-const blank = ascii_set(" \t\r")
-const word_end = ascii_set(" \t\r\n|:")
+const blank = ascii_set(" \t")
+const word_end = ascii_set(" \t\n|:")
 
-// The last token is always a line's end.
+// Ends every line with an LF, whichever of Unicode's line ends it had.
+pub fn with_plain_line_ends(text: Str) -> Text {
+  var plain = text.replace("\r\n", "\n")
+  for end in ["\r", "\u{b}", "\u{c}", "\u{85}", "\u{2028}", "\u{2029}"] {
+    plain = plain.replace(end, "\n")
+  }
+
+  plain
+}
+
+// The text's lines have to end with an LF. The last token is always a line's end.
 pub fn read(text: Str) -> List<Token> {
   var scanner = scan.new(text), tokens = List<Token>()
   _ = scanner.eat("\u{feff}")
