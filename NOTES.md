@@ -7,6 +7,24 @@
   the track stops with the chart's last beat, and lets that note ring.
 - The spec says "writes and plays", and also "prints or saves". The command saves a WAV for any
   player, and doesn't open a sound device.
+- Is the gap in `| C |    |: F :|` a bar? Two barlines count as one if the first is `:|`, `||` or
+  `|]`, or the second is `|:`, so a bar that's left blank there is dropped with no warning. Refusing
+  it would also refuse `| C | |: F :|`.
+- What do Gsus9, Gsus13 and C6-9 mean? The first two are read with no seventh, so the bass may pass
+  through F#, though a jazz player would mean G9sus4 and G13sus4. The last is read as C6 with a flat
+  9th, and not as C6/9. They could be read the other way, or refused.
+- May the bass pass through the third under a sus, 5 or no3 chord? It does, as a scale step, but
+  never begins the chord on it.
+- Is a change of octave enough to vary the route? Where every beat has a new chord, a chorus can be
+  the one before in other octaves, and it has to be if they're all slash chords. In 2/4, that can
+  force a leap of over an octave. A tune of a few bars can also repeat an earlier chorus exactly,
+  though never the one just before.
+- Should the track refuse to replace a file that isn't a WAV? `-o` with the name of another chart
+  replaces that chart, and so does `tail tune | walkbass -o tune`, if only a part of it is read.
+- Should Ctrl-C clean up? A run that's interrupted while it saves leaves a hidden, unfinished file
+  beside the track, which can be as large as the track, until that track is next saved.
+- Should the track's last beat have a hi-hat and a swung note? It has neither, so that it rings out
+  as an ending.
 
 ## Rules that must always hold
 1. Every bar has exactly its number of beats, with one note on each.
@@ -28,8 +46,8 @@
   C(b5) for the other meaning.
 - A note that a symbol spells out and then displaces is still passed through, so Cm7sus4 has an Eb
   in its scale, and no E. Cm(maj) is Cm(maj7).
-- A bar whose chords and slashes don't divide its beats evenly is refused, as is an empty bar.
-  N.C. is refused too, since every beat has a note.
+- A bar whose chords and slashes don't divide its beats evenly is refused, as is an empty bar
+  between plain barlines. N.C. is refused too, since every beat has a note.
 - A line may end with LF, CR LF, CR or any other of Unicode's line ends.
 - A `:|` with no `|:` goes back to the top, or to the end of the last repeat. Repeats don't nest.
 - The last ending runs to the next `||`, `|]` or `|:`, or to the end. Every chorus takes every

@@ -58,7 +58,8 @@ Proved, for any bars, repeats and endings once they've been read:
   the next chorus, and that target is a note of the chord there, or its written bass.
 - **Other jobs.** A note that's planned as a chord's root, 3rd or other degree is that note. A scale
   step is in the scale that was chosen for its beat, and moves on by a half or whole step. It's
-  never the root or a tone of the chord, and never contradicts the symbol, as a B would under C7.
+  never the root or a tone of the chord, and never contradicts the chord as it was read, as a B
+  would under C7.
 - **Variety.** No bar has the same pitches as in the chorus before. They differ on its second beat,
   or its only one, though perhaps only by an octave.
 - **Time.** The bass plucks each planned note once, in order, after one bar's count-in, and less
@@ -80,7 +81,8 @@ Only tested:
   accepted and read back beat by beat. The order of bars is also compared with a model of a player's
   reading, on every short chart and on generated longer ones.
 - Which notes a chord symbol means, and where each letter and degree lies. The proofs take these on
-  trust, and the tests compare them with notes that are written out by hand.
+  trust, and the tests compare them with notes that are written out by hand. Each kind of chord is
+  tried with every two alterations, to see that the bass heeds all of them.
 - Taste: the choice of scales, mostly stepwise motion, the mix of jobs, the long climbs and
   descents, and how much choruses differ.
 - That another seed gives another line, and another tempo the same one.
@@ -90,5 +92,6 @@ Only tested:
 - The sound. The tests listen to the WAV for each listed pitch on its beat, for tuning and for
   clipping, and for each click, cymbal, accent and hi-hat on its exact sample, in meters from 1/4 to
   5/4.
-- That a failed save never leaves half a track, and that the track never replaces the chart.
-  slow/longest.sh makes the longest track possible.
+- That a failed save never leaves half a track under the track's name, and that the track never
+  replaces the chart that was read, by name or from standard input. slow/longest.sh makes the
+  longest track possible.
