@@ -99,6 +99,34 @@ test "the track never replaces the chart" with scenarios {
   })
 }
 
+fn not_a_wav(name: Str) -> CommandResult {
+  CommandResult {
+    exit_code: 2,
+    stderr: "walkbass: \"{name}\" isn't a WAV file, so the track won't replace it\n",
+  }
+}
+
+test "the track never replaces another chart" with scenarios {
+  with_tool(() => {
+    write_file("blues.txt", "| F7 | Bb7 |\n")
+    write_file("waltz.txt", "3/4 C | G7\n")
+    expect run_command("blues.txt -o waltz.txt") == not_a_wav("waltz.txt")
+    expect run_command("waltz.txt -c 1").stdout == """
+      1 chorus of 2 bars at tempo 120, with seed 1
+
+      Chorus 1 of 1
+      bar beat  chord  note  E1          E2          E3    job
+        1    1  C      C2    .       o   .           .     root of C
+             2         E2    .           o           .     3rd of C
+             3         Ab2   .           .   o       .     half-step approach down to G2, the root of G7
+        2    1  G7     G2    .           .  o        .     root of G7
+             2         D2    .         o .           .     5th of G7
+             3         G1    .  o        .           .     root of G7, left to ring
+
+      """
+  })
+}
+
 type Source = by_name | by_dash | by_default
 
 test "however a chart gets to the command, the track never takes its place" (
