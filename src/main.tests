@@ -1,4 +1,5 @@
 // These tests run the real main on a simulated machine.
+import sim
 import server/scenarios {
   CommandResult, check_all_or_nothing, read_file, read_file_bytes, run_command, start_command,
   write_file,
@@ -166,6 +167,58 @@ test "the track replaces any other file of its name" with scenarios {
     expect run_command("-t 1000 -o tune", input: "C").exit_code == 0
     sound = ear.samples(read_file_bytes("tune") else panic("the track is saved"))
     expect sound.size == (4 + 3 * 4) * 2646 + 88_200
+  })
+}
+
+type FlippedBits = u8 where it > 0
+
+test "a file is replaced if it's empty or begins as a WAV does, and is otherwise left alone" (
+  length: [u8; 4],
+  rest: List<u8>,
+  flipped: FlippedBits,
+) with scenarios {
+  // A WAV is cut short at one of its first 12 bytes, or has that byte changed.
+  var before = concat(["RIFF", length, "WAVE", rest])
+  at = each(0..12)
+  is_cut = each(false, true)
+  if is_cut { before.truncate(at) } else { before[at] ^= flipped }
+  may_go = if is_cut { at == 0 } else { 4 <= at < 8 }
+
+  with_tool(() => {
+    write_file("take.wav", before)
+    result = run_command("-c 1 -t 1000 -o take.wav", input: "1/4 C")
+    after = read_file_bytes("take.wav") else panic("the file is still there")
+    if may_go {
+      expect result.exit_code == 0 and ear.samples(after).size == 2 * 2646 + 88_200
+    } else {
+      expect after == before
+      expect result == not_a_wav("take.wav")
+    }
+  })
+}
+
+test "a chart that takes the track's name while the track is being made is kept" with scenarios {
+  with_tool(() => {
+    // The chart is saved just before each of the command's file operations in turn.
+    var losses = 0, operation = 1
+    loop {
+      write_file("song", "")
+      (result, saved) = sim.pause_at_file_operation(
+        operation,
+        1m,
+        () => run_command("-c 1 -t 60 -o song", input: "C | F | G | C"),
+        _ => write_file("song", tune),
+      )
+
+      if saved is none { break }
+      is_kept = read_file_bytes("song") == tune.bytes
+      if result.exit_code != 0 { expect is_kept and result == not_a_wav("song") }
+      if not is_kept { losses += 1 }
+      operation += 1
+    }
+
+    // The command can't look between a save's last two operations, its sync and its rename.
+    expect operation > 10 and losses <= 2
   })
 }
 
