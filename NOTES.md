@@ -19,8 +19,6 @@
   the one before in other octaves, and it has to be if they're all slash chords. In 2/4, that can
   force a leap of over an octave. A tune of a few bars can also repeat an earlier chorus exactly,
   though never the one just before.
-- Should the track refuse to replace a file that isn't a WAV? `-o` with the name of another chart
-  replaces that chart, and so does `tail tune | walkbass -o tune`, if only a part of it is read.
 - Should Ctrl-C clean up? A run that's interrupted while it saves leaves a hidden, unfinished file
   beside the track, which can be as large as the track, until that track is next saved.
 - Should the track's last beat have a hi-hat and a swung note? It has neither, so that it rings out
@@ -35,6 +33,7 @@
 5. Every approach note resolves by a half step to its target, on the next beat.
 6. No chorus takes the same route as the one before.
 7. What I hear is what the listing says, at a tempo that never drifts.
+8. The track never replaces a file of mine that has anything in it but a WAV.
 
 ## Other rules
 - A slash chord always begins on its bass note. Other chords usually begin on the root, and
@@ -60,7 +59,7 @@
 - The bass is tuned to A at 440 Hz.
 - The tempo is a whole number from 1 to 1000, since faster notes are too short to have a pitch. The
   length is limited only by the WAV format, to about 13 and a half hours.
-- The track replaces any file of its name, unless that file holds the very chart that was read,
-  whether by name or from standard input.
+- A file counts as a WAV if it begins with `RIFF`, and its 9th to 12th bytes are `WAVE`. One whose
+  start can't be read is left alone, and the command exits with 3.
 - The same chart, seed and number of choruses give the same notes, at any tempo. Another number of
   choruses gives another line, from the first chorus on.

@@ -24,8 +24,11 @@ The last of those saves practice.wav, and its listing begins:
 The defaults are tempo 120 and 3 choruses. `--seed 2`, or any other number, gives another line. The
 track starts with a bar of clicks, and a louder cymbal marks the top of each chorus.
 
-It exits with 1 for a mistake in the chart, with 2 for a bad option, an unreadable chart or a track
-that's too long, and with 3 if it can't write its output.
+The track only replaces a file that's empty or is a WAV.
+
+It exits with 1 for a mistake in the chart, and with 3 if it can't write its output. It exits with 2
+for a bad option, an unreadable chart, a track that's too long, or a file of the track's name that
+isn't a WAV.
 
 ## Charts
 
@@ -92,6 +95,8 @@ Only tested:
 - The sound. The tests listen to the WAV for each listed pitch on its beat, for tuning and for
   clipping, and for each click, cymbal, accent and hi-hat on its exact sample, in meters from 1/4 to
   5/4.
-- That a failed save never leaves half a track under the track's name, and that the track never
-  replaces the chart that was read, by name or from standard input. slow/longest.sh makes the
+- That a failed save never leaves half a track under the track's name. slow/longest.sh makes the
   longest track possible.
+- That the track only replaces an empty file or a WAV. The command looks before it plans, and again
+  once the track is written. It can't see a file that another program saves after that, while the
+  track is being synced to the disk.

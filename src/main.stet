@@ -7,6 +7,7 @@ import ./form { Count }
 import ./line
 import ./listing
 import ./track { Tempo }
+import ./wav
 
 // Walks a bass line under a chord chart, saves it as a WAV file, and explains each note.
 data Options {
@@ -33,22 +34,26 @@ fn bad_input(message: Str) -> Failure { Failure { exit_code: 2, message } }
 
 fn lost_output(message: Str) -> Failure { Failure { exit_code: 3, message } }
 
-data Chart { bytes: List<u8>, sections: List<form.Section> }
-
-fn read_chart(path: Path?) -> Chart {
+fn read_chart(path: Path?) -> List<form.Section> {
   bytes = io.reader_or_stdin(path).read_all() catch e { fail bad_input("{e}") }
   text = bytes.utf8() else fail bad_chart("the chart isn't UTF-8 text")
-  sections = chart.parse(text) catch e {
+  chart.parse(text) catch e {
     fail bad_chart("line {e.line}, column {e.column}: {e.message}")
   }
-
-  Chart { bytes, sections }
 }
 
-// Goes by the file's contents, since a chart on standard input has no name to compare.
-fn holds_chart(path: Path, tune: Chart) -> Bool {
+// Whether it's an ordinary file that has something in it other than a WAV.
+fn holds_other_data(path: Path) -> Bool {
   stat = io.stat(path) else return false
-  stat.kind is :file and stat.size == tune.bytes.size and io.read(path) == tune.bytes
+  if stat.kind is not :file or stat.size == 0 { return false }
+  start = io.open(path).read_exact(0, wav.marks_size) else return true
+  not wav.has_marks(start)
+}
+
+fn check_replaceable(out: Path) {
+  if (holds_other_data(out) catch e { fail lost_output("the track wasn't saved: {e}") }) {
+    fail bad_input("\"{out}\" isn't a WAV file, so the track won't replace it")
+  }
 }
 
 // Returns none if the whole track wouldn't fit in a WAV file.
@@ -65,7 +70,7 @@ fn run(options: Options) {
   claim before line.plan(planned_beats, chorus_count, seed) {
     chorus_count == options.choruses
       and seed == options.seed
-      and any read_chart(_) returned chart_read { planned_beats == form.beats(chart_read.sections) }
+      and any read_chart(_) returned chart_read { planned_beats == form.beats(chart_read) }
   }
 
   // The track and the listing are both made from that one line.
@@ -83,19 +88,22 @@ fn run(options: Options) {
   }
 
   out: Path = options.out?.path() else "practice.wav"
-  tune = read_chart(options.chart?.path())
-  if (holds_chart(out, tune) catch e { fail lost_output("{e}") }) {
-    fail bad_input("the track would overwrite the chart")
-  }
+  sections = read_chart(options.chart?.path())
+  check_replaceable(out)
 
-  beats = chorus_beats(tune.sections, options.choruses, options.tempo) else fail bad_input(
+  beats = chorus_beats(sections, options.choruses, options.tempo) else fail bad_input(
     "the track would be over 13 and a half hours, which is too long for a WAV file"
   )
   choruses = line.plan(beats, options.choruses, options.seed)
 
   // The track comes first, so that it's saved even if nobody reads the listing to its end.
   notes = choruses.flat_map(chorus => chorus)
-  io.save_with(out, add => track.write(beats, notes, options.tempo, add)) catch e {
+  io.save_with(out, add => {
+    track.write(beats, notes, options.tempo, add)
+
+    // A long track takes a while to write, and another file may have taken its name since.
+    check_replaceable(out)
+  }) catch io.Error(e) {
     fail lost_output("the track wasn't saved: {e}")
   }
 

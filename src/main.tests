@@ -92,19 +92,18 @@ test "the track plays the notes that the listing names" with scenarios {
   })
 }
 
-test "the track never replaces the chart" with scenarios {
-  with_tool(() => {
-    expect run_command("tune -o ./tune")
-      == CommandResult { exit_code: 2, stderr: "walkbass: the track would overwrite the chart\n" }
-    expect read_file("tune") == tune
-  })
-}
-
 fn not_a_wav(name: Str) -> CommandResult {
   CommandResult {
     exit_code: 2,
     stderr: "walkbass: \"{name}\" isn't a WAV file, so the track won't replace it\n",
   }
+}
+
+test "the track never replaces the chart" with scenarios {
+  with_tool(() => {
+    expect run_command("tune -o ./tune") == not_a_wav("./tune")
+    expect read_file("tune") == tune
+  })
 }
 
 test "the track never replaces another chart" with scenarios {
@@ -149,23 +148,23 @@ test "however a chart gets to the command, the track never takes its place" (
     write_file(file, text)
     result = run_command("{operand} {out} -c 1 -t 1000", input)
     expect read_file_bytes(file) == text.bytes
-    expect result
-      == CommandResult { exit_code: 2, stderr: "walkbass: the track would overwrite the chart\n" }
+    expect result == not_a_wav(if names_out { "./song" } else { file })
   })
 }
 
-test "a file that only has the chart's size is replaced" with scenarios {
+test "a file that only has the chart's size is kept too" with scenarios {
   with_tool(() => {
     write_file("song", "F")
-    expect run_command("-c 1 -t 1000 -o song", input: "C").exit_code == 0
-    expect read_file_bytes("song")?.starts_with("RIFF") == true
+    expect run_command("-c 1 -t 1000 -o song", input: "C") == not_a_wav("song")
+    expect read_file("song") == "F"
   })
 }
 
-test "the track replaces any other file of its name" with scenarios {
+test "the track replaces an earlier track of its name" with scenarios {
   with_tool(() => {
-    expect run_command("-t 1000 -o tune", input: "C").exit_code == 0
-    sound = ear.samples(read_file_bytes("tune") else panic("the track is saved"))
+    expect run_command("tune -t 900 -o take").exit_code == 0
+    expect run_command("-t 1000 -o take", input: "C").exit_code == 0
+    sound = ear.samples(read_file_bytes("take") else panic("the track is saved"))
     expect sound.size == (4 + 3 * 4) * 2646 + 88_200
   })
 }

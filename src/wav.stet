@@ -23,6 +23,13 @@ pub fn header(sample_count: SampleCount) -> List<u8> {
   bytes
 }
 
+// How many of a file's first bytes it takes to know a WAV.
+pub const marks_size = 12
+
+pub fn has_marks(start: [u8]) -> Bool {
+  start.starts_with("RIFF") and start.slice(8, marks_size) == "WAVE".bytes
+}
+
 // Samples run from -1 to 1, and clip beyond that.
 pub fn encode(samples: [F64]) -> List<u8> {
   claim result.size == 2 * samples.size

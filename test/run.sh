@@ -40,7 +40,7 @@ if cmp -s practice.wav other.wav; then echo "--seed 2 gave the track of seed 1";
 cp tune kept
 expect_exit 2 "$PROGRAM" -o tune < tune
 cat tune | expect_exit 2 "$PROGRAM" -o tune
-expect_text err 'the track would overwrite the chart'
+expect_text err "isn't a WAV file"
 cmp tune kept
 
 # Nor is one that the track's name is a link to.
@@ -48,6 +48,18 @@ ln -s tune link.wav
 expect_exit 2 "$PROGRAM" tune -o link.wav
 expect_exit 2 "$PROGRAM" -o link.wav < tune
 cmp tune kept
+
+# Nor is one of which only a part was read.
+printf 'C | F\nG | C\n' > two
+tail -n 1 two | expect_exit 2 "$PROGRAM" -o two
+expect_text two 'C | F'
+
+# What isn't an ordinary file is left to the save.
+expect_exit 0 "$PROGRAM" tune -o /dev/null
+mkdir folder
+expect_exit 3 "$PROGRAM" tune -o folder
+mkfifo pipe
+expect_exit 3 "$PROGRAM" tune -o pipe
 
 # A listing that can't be written is reported, and the track is saved all the same.
 if [ -c /dev/full ]; then
