@@ -51,6 +51,14 @@ test "a mistake in a bar is reported where it is" {
   expect played(each("", "# only a title\n")) == "1:1 the chart has no chords"
 }
 
+const is_empty_bar = "this bar is empty: write % to play the one before it again"
+
+test "a blank bar beside a repeat sign is refused" {
+  expect played("| C |    |: F :|\n") == "1:10 {is_empty_bar}"
+  expect played("|: C :|    | F |\n") == "1:12 {is_empty_bar}"
+  expect played("|: C |1. F :|2.    | G |\n") == "1:20 {is_empty_bar}"
+}
+
 // Shows each bar as its first chord.
 fn order(text: Str) -> Text {
   bars = form.unfold(parse(text)) catch e { return "{e.line}:{e.column} {e.message}" }
