@@ -110,6 +110,71 @@ test "endings that can't be followed are refused" {
   expect order("A |1. B :| x3 2. C") == "1:9 the endings' numbers already say how often to repeat"
 }
 
+// Each way to write a barline, and the parts that it can play in the one exception to the rule.
+table Spelling      | text: Str | may_come_first: Bool | may_come_second: Bool {
+  plain             | "|"       | false                | false
+  double            | "||"      | true                 | false
+  final             | "|]"      | true                 | false
+  close             | ":|"      | true                 | false
+  double_close      | ":||"     | true                 | false
+  final_close       | ":|]"     | true                 | false
+  open              | "|:"      | false                | true
+  double_open       | "||:"     | false                | true
+  close_open        | ":|:"     | false                | false
+  close_double_open | ":||:"    | false                | false
+  ending            | "|2."     | false                | true
+  spaced_ending     | "| 2."    | false                | true
+  double_ending     | "||2."    | false                | true
+  close_ending      | ":|2."    | false                | false
+}
+
+test "any two barlines on a line enclose an empty bar, unless they only join two sections" {
+  starts = ["A ", "|: A |1. B "]
+  ends = [" C", " C :|"]
+  gap = each(" ", "    ", "\t")
+  var wrong = List<Text>()
+  for first in Spelling.all {
+    for second in Spelling.all {
+      for start in starts {
+        for end in ends {
+          // On two lines they enclose nothing, so this shows what else is wrong with the chart.
+          apart = order("{start}{first.text}\n{second.text}{end}")
+          if apart.starts_with("1:") { continue }  // The first barline can't follow this start.
+
+          text = "{start}{first.text}{gap}{second.text}{end}"
+          is_right = if first.may_come_first and second.may_come_second {
+            without_place(order(text)) == without_place(apart)
+          } else {
+            order(text) == "1:{start.size + first.text.size + gap.size + 1} {is_empty_bar}"
+          }
+
+          if not is_right { wrong.push(text) }
+        }
+      }
+    }
+  }
+
+  expect wrong == []
+}
+
+fn without_place(outcome: Str) -> Str {
+  if outcome[0].is_digit() { outcome.cut(' ').1 else outcome } else { outcome }
+}
+
+test "barlines that touch enclose an empty bar too" {
+  expect order(each("A ||| B", "A |]| B", "|:| A :|", "|::|", "A :|:| B :|"))
+    .ends_with(is_empty_bar)
+  expect order(each("A :|||: B :|", "A :|]|: B :|")) == "A A B B"
+}
+
+test "a count or a meter between two barlines isn't a bar, but doesn't hide one" {
+  expect order(each("A :| x2 | B", "A :|x2|| B", "A :| 3/4 | B")) == "A A B"
+  expect order("A | 3/4 |: B :|") == "A B B"
+  expect order(each("A |1. B :| | 3/4 2. C", "A |1. B :|2. 3/4 | C")) == "A B A C"
+  expect order(each("A | 3/4 | B", "A :| x3 | | B", "A :| 3/4 | |: B :|", "3/4 | |: A :|"))
+    .ends_with(is_empty_bar)
+}
+
 table Word  | text: Str {
   bar       | "C |"
   repeat    | "C :|"
