@@ -7,9 +7,6 @@
   the track stops with the chart's last beat, and lets that note ring.
 - The spec says "writes and plays", and also "prints or saves". The command saves a WAV for any
   player, and doesn't open a sound device.
-- Is the gap in `| C |    |: F :|` a bar? Two barlines count as one if the first is `:|`, `||` or
-  `|]`, or the second is `|:`, so a bar that's left blank there is dropped with no warning. Refusing
-  it would also refuse `| C | |: F :|`.
 - What do Gsus9, Gsus13 and C6-9 mean? The first two are read with no seventh, so the bass may pass
   through F#, though a jazz player would mean G9sus4 and G13sus4. The last is read as C6 with a flat
   9th, and not as C6/9. They could be read the other way, or refused.
@@ -34,6 +31,7 @@
 6. No chorus takes the same route as the one before.
 7. What I hear is what the listing says, at a tempo that never drifts.
 8. The track never replaces a file of mine that has anything in it but a WAV.
+9. Every bar that I write is played, or the chart is refused.
 
 ## Other rules
 - A slash chord always begins on its bass note. Other chords usually begin on the root, and
@@ -45,8 +43,12 @@
   C(b5) for the other meaning.
 - A note that a symbol spells out and then displaces is still passed through, so Cm7sus4 has an Eb
   in its scale, and no E. Cm(maj) is Cm(maj7).
-- A bar whose chords and slashes don't divide its beats evenly is refused, as is an empty bar
-  between plain barlines. N.C. is refused too, since every beat has a note.
+- A bar whose chords and slashes don't divide its beats evenly is refused. N.C. is refused too,
+  since every beat has a note.
+- An ending's number is part of its barline, so `:|2. | C` has an empty bar. So has `|| :|:`, since
+  its gap is inside the repeat. `||:` and `:||:` are single barlines.
+- A meter by itself isn't a bar after `:|`, `||` or `|]`, or before `|:`. Between other barlines
+  it's an empty one.
 - A line may end with LF, CR LF, CR or any other of Unicode's line ends.
 - A `:|` with no `|:` goes back to the top, or to the end of the last repeat. Repeats don't nest.
 - The last ending runs to the next `||`, `|]` or `|:`, or to the end. Every chorus takes every

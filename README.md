@@ -43,6 +43,10 @@ charts/ has three examples. Put spaces between the signs, and write chords in co
     || and |]          Double barlines.
     # Blues in F       A line that starts with # is a comment.
 
+Two barlines on one line with only blanks between them, or nothing, enclose an empty bar, which is
+refused. The one exception is a `:|`, `||` or `|]` that's followed by `|:` or by an ending's
+barline, as in `:| |:` and `:| |2.`. A count isn't a blank, so `:| x3 | F` is fine.
+
 Chords are written the usual ways, such as `Bb`, `F#m7`, `C-7`, `Ebmaj7`, `CΔ`, `Am7b5`, `Aø`,
 `Bdim7`, `C+`, `G7sus4`, `C6/9`, `Cm(maj7)`, `D7(b9,#11)`, `G7alt` and `C/E`. D.C., D.S. and codas
 have to be written out.
@@ -82,7 +86,8 @@ the reader, an index or a sum that isn't proved safe is checked too, and would s
 Only tested:
 - Which bars and repeats a chart's text means. Generated tunes are written out, and have to be
   accepted and read back beat by beat. The order of bars is also compared with a model of a player's
-  reading, on every short chart and on generated longer ones.
+  reading, on every short chart and on generated longer ones. Every two kinds of barline are tried
+  side by side, to see that a blank bar is refused.
 - Which notes a chord symbol means, and where each letter and degree lies. The proofs take these on
   trust, and the tests compare them with notes that are written out by hand. Each kind of chord is
   tried with every two alterations, to see that the bass heeds all of them.

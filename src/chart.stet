@@ -67,6 +67,22 @@ fn BarReader.finish(edit self) -> Bar? {
   bar
 }
 
+// What this line has had since its last barline, apart from chords.
+data Gap { after: Barline, has_meter: Bool = false }
+
+// Whether a gap with no chords is a bar that was left blank, if this barline ends it.
+fn Gap.is_bar(self, next: Barline) -> Bool {
+  closes = (@after.repeats or @after.is_double) and not @after.opens
+
+  // A meter may stand by itself where a section ends, or a repeat begins.
+  if @has_meter { return not closes and not next.opens }
+  if not closes or @after.starts_ending { return true }
+
+  // After ":|", "||" or "|]", there's only room for a count, or for the start of what comes next.
+  starts_next = (next.opens or next.starts_ending) and not next.repeats
+  @after.times is none and not starts_next
+}
+
 // Where the next bar goes.
 type Place =
   | in_plain_bars  // which a ":|" may yet repeat
@@ -83,7 +99,7 @@ type ChartReader {
   endings: List<Ending> = [],
   sections: List<Section> = [],
   before_endings: Bar? = none,
-  expects_bar: Bool = false,  // whether a barline on this line has begun a bar
+  gap: Gap? = none,
 }
   claim if @place is :in_ending { @endings.size > 0 }
 
@@ -92,12 +108,15 @@ fn ChartReader.read(edit self, take sign: Sign) {
     :chord(chord) => @bar.add(Slot { chord, is_held: false })
     :hold => @bar.hold()
     :same_bar => @bar.copy_previous()
-    :meter(meter) => @bar.set_meter(meter)
+    :meter(meter) => {
+      @bar.set_meter(meter)
+      if edit @gap is some(gap) { gap.has_meter = true }
+    }
     :ending(passes) => @start_ending(passes)
     :barline(barline) => @read_barline(barline)
     :line_end => {
       @end_bar()
-      @expects_bar = false
+      @gap = none
     }
   }
 }
@@ -112,7 +131,7 @@ fn ChartReader.end_bar(edit self) {
 }
 
 fn ChartReader.read_barline(edit self, barline: Barline) {
-  if @expects_bar and @bar.is_empty() and not barline.opens {
+  if @bar.is_empty() and @gap is some(gap) and gap.is_bar(barline) {
     fail mistake("this bar is empty: write % to play the one before it again")
   }
 
@@ -129,7 +148,7 @@ fn ChartReader.read_barline(edit self, barline: Barline) {
     @place = :in_repeat
   }
 
-  @expects_bar = barline.opens or not (barline.repeats or barline.is_double)
+  @gap = Gap { after: barline }
 }
 
 // Reads a ":|".

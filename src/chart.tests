@@ -90,7 +90,8 @@ test "each ending follows on from the bar before the endings" {
 test "a repeat that can't be followed is refused" {
   expect order("|: A | B\n") == "1:9 a repeat was opened with |: and never closed with :|"
   expect order("|: A |: B :| :|") == "1:6 a repeat can't start inside another"
-  expect order("A :| :|") == "1:6 there are no bars to repeat"
+  expect order("A :| :|") == "1:6 {is_empty_bar}"
+  expect order("A :|\n:|") == "2:1 there are no bars to repeat"
   expect order("A :| x0") == "1:6 x needs the number of times to play, as in x3"
 }
 

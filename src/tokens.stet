@@ -6,10 +6,11 @@ import ./chord { Chord }
 import ./form { Count, Passes }
 
 pub data Barline {
-  repeats: Bool,    // ":|"
-  times: Count?,    // ":| x3"
-  is_double: Bool,  // "||" or "|]"
-  opens: Bool,      // "|:"
+  repeats: Bool,        // ":|"
+  times: Count?,        // ":| x3"
+  is_double: Bool,      // "||" or "|]"
+  opens: Bool,          // "|:"
+  starts_ending: Bool,  // "|2.", whose number is the next sign, or comes after a meter
 }
 
 pub type Sign =
@@ -71,7 +72,16 @@ fn read_barline(edit scanner: Scanner) -> Sign {
   is_double = scanner.eat("|") or scanner.eat("]")
   opens = scanner.eat(":")
   times = if repeats and not opens { read_times(edit scanner) } else { none }
-  :barline(Barline { repeats, times, is_double, opens })
+  :barline(Barline { repeats, times, is_double, opens, starts_ending: ending_comes_next(scanner) })
+}
+
+fn ending_comes_next(scanner: Scanner) -> Bool {
+  var ahead = copy scanner
+  loop {
+    ahead.skip_while(blank)
+    word = ahead.eat_until_one_of(word_end)
+    if parse_meter(word) is none { return parse_passes(word) is not none }
+  }
 }
 
 fn read_times(edit scanner: Scanner) -> Count? {
