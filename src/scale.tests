@@ -26,6 +26,11 @@ test "the chords around it settle the open notes" {
   expect first_scale("C/Bb | G") == "C D E F G A Bb"
 }
 
+test "a modal tune's long chords keep their own scales" {
+  expect first_scale("|: Dm7 :| x8 |: Ebm7 :| x8") == "D E F G A B C"
+  expect first_scale("|: Ebm7 :| x8 |: Dm7 :| x8") == "Eb F Gb Ab Bb C Db"
+}
+
 test "the symbol's own notes outrank its neighbors'" {
   expect first_scale("G13 | Cm | Dm7b5") == "G A B C D E F"
 }
