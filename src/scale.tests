@@ -122,3 +122,72 @@ test "the bass heeds every piece of a symbol, whatever follows it in the symbol 
 
   expect unheeded == []
 }
+
+// Chords that pull each other's scales about. Those with the same number are one chord.
+table Sample    | text: Str | number: Int {
+  d_minor       | "Dm7"     | 1
+  d_dash        | "D-7"     | 1
+  d_over_b_flat | "Dm7/Bb"  | 2
+  d_ninth       | "Dm9"     | 3
+  e_flat        | "Ebm7"    | 4
+  d_sharp       | "D#m7"    | 4
+  c_major       | "C"       | 5
+}
+
+type Meter = Int where 1 <= it <= 4
+type BeatCount = Int where 1 <= it <= 14
+data Held { chord: Sample, beats: BeatCount }
+type Changes = List<Held> where 1 <= it.size <= 6
+type Meters = List<Meter> where 1 <= it.size <= 3
+
+fn steps_in(text: Str) -> List<List<Degree>> {
+  contexts(form.beats(chart.parse(text))).map(context => context.steps)
+}
+
+// Whether the chord on that beat goes on unbroken into four bars that have no other chord.
+fn is_long_at(bars: [[Sample]], at: Int) -> Bool {
+  beats = bars.flat_map(bar => copy bar)
+  for first in 0..bars.size - 3 {
+    start = bars[..first].sum(bar => bar.size)
+    end = bars[..first + 4].sum(bar => bar.size)
+    if beats[min(start, at)..max(end, at + 1)].all(chord => chord.number == beats[at].number) {
+      return true
+    }
+  }
+
+  false
+}
+
+test "a chord of four whole bars has the scale that it has alone, and any other its neighbors'" (
+  changes: Changes,
+  meters: Meters,
+) {
+  beats = changes.flat_map(held => List.filled(held.beats, held.chord))
+  var bars = List<[Sample]>(), rest = beats[..]
+  while not rest.is_empty() {
+    bar = rest.first_items(meters[bars.size % meters.size])
+    bars.push(bar)
+    rest = rest[bar.size..]
+  }
+
+  // Squeezed into one bar, the chords have the same neighbors, and none of them is long.
+  settled = steps_in(bar_text(beats))
+  for at, steps in steps_in(bars.map(bar => bar_text(bar)).join(" | ")) {
+    expect steps == if is_long_at(bars, at) { steps_in(beats[at].text)[0] } else { settled[at] }
+  }
+}
+
+fn bar_text(beats: [Sample]) -> Text { "{beats.size}/4 {beats.map(chord => chord.text).join(" ")}" }
+
+test "the four bars have to be whole, in a row as they're played, and within one chorus" {
+  expect first_scale(each("Dm7 | % | % | % | Ebm7", "|: Dm7 |1. % | % :|2. Ebm7"))
+    == "D E F G A B C"
+  expect first_scale(
+    each(
+      "Dm7 | % | % | Dm7 / / Ebm7",
+      "Dm7 | % | Ebm7 | Dm7 | %",
+      "|: Dm7 | % | % |1. Ebm7 :|2. Ebm7",
+      "16/4 Dm7 | Ebm7 | % | % | %",
+    )
+  ) == "D Eb F G A Bb C"
+}
