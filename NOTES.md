@@ -37,8 +37,12 @@
 - A slash chord always begins on its bass note. Other chords usually begin on the root, and
   otherwise on another of their notes. Ninths and above are only passed through.
 - A chord that's held over a barline begins again there, so every downbeat is a chord note.
-- The chords on either side settle the scale notes that a symbol leaves open. A scale step never
-  contradicts the symbol.
+- The chords on either side, long ones included, settle the scale notes that a symbol leaves open. A
+  scale step never contradicts the symbol.
+- But a chord that fills four or more whole bars in a row, as they're played within one chorus,
+  takes the scale that it would have alone in a chart. That goes for its whole stretch, with any
+  part of a bar at either end. Another spelling, such as D-7 after Dm7, carries the stretch on, and
+  another bass note or extension breaks it.
 - C11 is played as C9sus4, and an alt chord has no fifth. Cb5 is C flat with no third, so write
   C(b5) for the other meaning.
 - A note that a symbol spells out and then displaces is still passed through, so Cm7sus4 has an Eb

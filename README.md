@@ -91,6 +91,8 @@ Only tested:
 - Which notes a chord symbol means, and where each letter and degree lies. The proofs take these on
   trust, and the tests compare them with notes that are written out by hand. Each kind of chord is
   tried with every two alterations, to see that the bass heeds all of them.
+- That a chord of four or more whole bars has the scale that it would have alone. Generated charts
+  are compared with a model, beat by beat.
 - Taste: the choice of scales, mostly stepwise motion, the mix of jobs, the long climbs and
   descents, and how much choruses differ.
 - That another seed gives another line, and another tempo the same one.

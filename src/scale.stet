@@ -1,8 +1,12 @@
 // Chooses the scale that the bass walks on under each chord. A symbol leaves some notes open, and
-// the chords around it settle them: Am7 takes an F before Dm7, but an F# before D7.
+// the chords around it settle them: Am7 takes an F before Dm7, but an F# before D7. A chord that
+// lasts for several bars is a key of its own, as in a modal tune, and doesn't heed them.
 import ./chord { Chord }
 import ./form { Beat }
 import ./pitch { Degree, Name, PitchClass }
+
+// How many whole bars in a row a chord has to fill, to have the scale that it would have alone.
+const long_chord_bars = 4
 
 // A beat, with the notes of its scale that aren't in its chord.
 pub type Context { pub readonly beat: Beat, pub readonly steps: List<Degree> }
@@ -45,8 +49,27 @@ fn steps_by_beat(beats: [Beat]) -> List<List<Degree>> {
     change_of_beat.push(changes.size - 1)
   }
 
-  scales = List.filled_by(changes.size, at => passing_steps(changes[at], hints(changes, at)))
+  var is_long = List.filled(changes.size, false), start = 0
+  for stretch in beats.chunks_by(beat => beat.chord.sound()) {
+    if whole_bars(stretch) >= long_chord_bars {
+      for change in change_of_beat[start..start + stretch.size] { is_long[change] = true }
+    }
+
+    start += stretch.size
+  }
+
+  scales = List.filled_by(changes.size, at => {
+    around = if is_long[at] { hints([changes[at]], 0) } else { hints(changes, at) }
+    passing_steps(changes[at], around)
+  })
+
   change_of_beat.map(change => scales[change])
+}
+
+// Counts the bars that both begin and end within these beats.
+fn whole_bars(stretch: [Beat]) -> Int {
+  first_downbeat = stretch.find_where(beat => beat.number == 1) else return 0
+  stretch[first_downbeat..].count(beat => beat.number == beat.meter)
 }
 
 // The notes around a chord, with the most telling first. The tune goes round, so its ends meet.
