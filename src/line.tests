@@ -118,6 +118,15 @@ test "any two choruses differ in many of their notes, and not only by octaves" {
   }
 }
 
+test "the bass never walks through B as a scale step under G7sus4" {
+  line = perform("|: Dm7 | G7sus4 | % | Cmaj7 :| x4")
+  for at, note in line.notes {
+    if line.beats[at].chord.symbol == "G7sus4" and note.job is :scale_step(_) {
+      expect note.pitch % 12 != 11
+    }
+  }
+}
+
 test "a seed repeats its line, and another seed gives another" {
   beats = form.beats(chart.parse(blues))
   expect plan(beats, 2, 7) == plan(beats, 2, 7) and plan(beats, 2, 7) != plan(beats, 2, 8)
