@@ -123,6 +123,28 @@ test "the bass heeds every piece of a symbol, whatever follows it in the symbol 
   expect unheeded == []
 }
 
+test "a symbol that takes the third away has none in its scale, but for one that it names" {
+  next = each("C", "Dbmaj7", "Eb7", "D7", "E7")
+  var with_third = List<Text>()
+  for kind in Kind.all {
+    for first in Alteration.all {
+      for second in Alteration.all {
+        takes_third = kind is :eleven
+          or [first, second].any(change => change is :sus_two | :sus_four | :no_third)
+        if not takes_third { continue }
+
+        named = kind.names + first.names + second.names
+        symbol = "C{kind.text}({first.text},{second.text})"
+        if first_notes("{symbol} | {next}").any(note => note is 3 | 4 and not named.has(note)) {
+          with_third.push(symbol)
+        }
+      }
+    }
+  }
+
+  expect with_third == []
+}
+
 // Chords that pull each other's scales about. Those with the same number are one chord.
 table Sample    | text: Str | number: Int {
   d_minor       | "Dm7"     | 1
