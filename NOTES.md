@@ -10,8 +10,6 @@
 - What do Gsus9, Gsus13 and C6-9 mean? The first two are read with no seventh, so the bass may pass
   through F#, though a jazz player would mean G9sus4 and G13sus4. The last is read as C6 with a flat
   9th, and not as C6/9. They could be read the other way, or refused.
-- May the bass pass through the third under a sus, 5 or no3 chord? It does, as a scale step, but
-  never begins the chord on it.
 - Is a change of octave enough to vary the route? Where every beat has a new chord, a chorus can be
   the one before in other octaves, and it has to be if they're all slash chords. In 2/4, that can
   force a leap of over an octave. A tune of a few bars can also repeat an earlier chorus exactly,
@@ -32,19 +30,22 @@
 7. What I hear is what the listing says, at a tempo that never drifts.
 8. The track never replaces a file of mine that has anything in it but a WAV.
 9. Every bar that I write is played, or the chart is refused.
+10. A scale step never contradicts the chord's symbol, nor adds a third that the symbol took away.
 
 ## Other rules
 - A slash chord always begins on its bass note. Other chords usually begin on the root, and
   otherwise on another of their notes. Ninths and above are only passed through.
 - A chord that's held over a barline begins again there, so every downbeat is a chord note.
-- The chords on either side, long ones included, settle the scale notes that a symbol leaves open. A
-  scale step never contradicts the symbol.
+- The chords on either side, long ones included, settle the scale notes that a symbol leaves open.
 - But a chord that fills four or more whole bars in a row, as they're played within one chorus,
   takes the scale that it would have alone in a chart. That goes for its whole stretch, with any
   part of a bar at either end. Another spelling, such as D-7 after Dm7, carries the stretch on, and
   another bass note or extension breaks it.
 - C11 is played as C9sus4, and an alt chord has no fifth. Cb5 is C flat with no third, so write
   C(b5) for the other meaning.
+- Under a sus, 5 or no3 chord, or one that's played as a sus, no scale step is a major or minor
+  third, unless the symbol spells that note, as Cm7sus4, Cm(no3) and C7sus4(#9) do. A half-step
+  approach may be any note.
 - A note that a symbol spells out and then displaces is still passed through, so Cm7sus4 has an Eb
   in its scale, and no E. Cm(maj) is Cm(maj7).
 - A bar whose chords and slashes don't divide its beats evenly is refused. N.C. is refused too,

@@ -66,7 +66,8 @@ Proved, for any bars, repeats and endings once they've been read:
 - **Other jobs.** A note that's planned as a chord's root, 3rd or other degree is that note. A scale
   step is in the scale that was chosen for its beat, and moves on by a half or whole step. It's
   never the root or a tone of the chord, and never contradicts the chord as it was read, as a B
-  would under C7.
+  would under C7. It's never a major or minor third, as an E would be under C7sus4, unless the chord
+  as it was read names that note.
 - **Variety.** No bar has the same pitches as in the chorus before. They differ on its second beat,
   or its only one, though perhaps only by an octave.
 - **Time.** The bass plucks each planned note once, in order, after one bar's count-in, and less
@@ -90,7 +91,8 @@ Only tested:
   side by side, to see that a blank bar is refused.
 - Which notes a chord symbol means, and where each letter and degree lies. The proofs take these on
   trust, and the tests compare them with notes that are written out by hand. Each kind of chord is
-  tried with every two alterations, to see that the bass heeds all of them.
+  tried with every two alterations, to see that the bass heeds all of them, and that a sus or no3
+  chord is given no third that it doesn't spell.
 - That a chord of four or more whole bars has the scale that it would have alone. Generated charts
   are compared with a model, beat by beat.
 - Taste: the choice of scales, mostly stepwise motion, the mix of jobs, the long climbs and

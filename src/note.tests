@@ -24,6 +24,11 @@ test "a scale step has to move on by step" {
   expect job_at("C7", 2, c2 + 2, each(some(Pitch(c2 + 7)), c2 + 2, none)) is none
 }
 
+test "under a suspension, the third is no scale step, but may still be an approach" {
+  expect job_at("C7sus4", 2, c2 + 4, c2 + 2) is none
+  expect job_at("C7sus4", 2, c2 + 4, c2 + 5) == :approach(c2 + 5)
+}
+
 test "an approach has to land a half step away, on a note of the chord there" {
   expect job_at("C7 | F7", 4, c2 + 6, c2 + 5) == :approach(c2 + 5)
   expect job_at("C7 | Eb7", 4, c2 + 2, c2 + 3) == :approach(c2 + 3)

@@ -106,9 +106,12 @@ fn passing_steps(chord: Chord, hints: [Name]) -> List<Degree> {
 }
 
 // What each step from the 2nd to the 7th may be, if the symbol doesn't say. The usual one is first.
+// The 3rd is never open, since a symbol either has one or has taken it away.
 fn open_choices(written: [Degree]) -> List<List<Degree>> {
   claim every choices in result {
-    every step in choices { step.letters == choices[0].letters }
+    every step in choices {
+      step.letters == choices[0].letters and step.half_steps is not 3 | 4
+    }
   }
 
   if written.has(:sharp_five) { return [[:two], [:sharp_four], [:flat_seven]] }
@@ -122,17 +125,8 @@ fn open_choices(written: [Degree]) -> List<List<Degree>> {
     return [[:two, :flat_two], [:four], [:five], [:six, :flat_six], [:flat_seven, :seven]]
   }
 
-  if written.has(:seven) {
-    return [[:two], [:three], [:four, :sharp_four], [:five], [:six]]
-  }
+  if written.has(:seven) { return [[:two], [:four, :sharp_four], [:five], [:six]] }
 
   sixths: List<Degree> = if written.has(:flat_two) { [:flat_six, :six] } else { [:six, :flat_six] }
-  [
-    [:two, :flat_two],
-    [:three, :flat_three],
-    [:four, :sharp_four],
-    [:five],
-    sixths,
-    [:seven, :flat_seven],
-  ]
+  [[:two, :flat_two], [:four, :sharp_four], [:five], sixths, [:seven, :flat_seven]]
 }

@@ -40,18 +40,31 @@ test "a minor chord stays minor when its third is suspended" {
 }
 
 test "a suspended chord keeps its 4th when it's said to have no third" {
-  expect first_scale("C7sus4(no3) | D7") == "C D E F G A Bb"
+  expect first_scale("C7sus4(no3) | D7") == "C D F G A Bb"
 }
 
-test "whatever comes next, a plain chord's scale has seven notes, one for each letter" {
+test "a chord with no third only passes through one that its symbol spells" {
+  expect first_scale(each("C7sus4", "C11")) == "C D F G A Bb"
+  expect first_scale(each("C5", "Csus2", "C(no3)")) == "C D F G A B"
+  expect first_scale("Cm7sus4") == "C D Eb F G A Bb"
+  expect first_scale("C7sus4(#9)") == "C D# F G A Bb"
+}
+
+test "whatever comes next, a plain chord's scale has each letter once, but for a missing third" {
   for quality in ["", "m", "6", "7", "maj7", "m7", "m7b5", "7b9", "sus4", "5"] {
+    letters: List<Size> = if quality is "sus4" | "5" {
+      [0, 1, 3, 4, 5, 6]
+    } else {
+      [0, 1, 2, 3, 4, 5, 6]
+    }
+
     for root in "C Db D Eb E F F# G Ab A Bb B".words() {
       for next_quality in ["", "m", "7", "m7b5", "dim7"] {
         context = contexts(form.beats(chart.parse("C{quality} | {root}{next_quality}")))[0]
         degrees = ([Degree.root] + context.beat.chord.tones + context.steps).sorted_by(
           degree => degree.half_steps
         )
-        expect degrees.map(degree => degree.letters) == [0, 1, 2, 3, 4, 5, 6]
+        expect degrees.map(degree => degree.letters) == letters
       }
     }
   }
