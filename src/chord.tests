@@ -123,6 +123,11 @@ test "a slash names the bass note, except in 6/9" {
   expect spelled("C6/9/G") == "C E G A +D /G"
 }
 
+test "a fake book's sus9 has a seventh, and its 6-9 has no flat" {
+  expect spelled("Gsus9") == "G C D F +A"
+  expect spelled("C6-9") == "C E G A +D"
+}
+
 test "anything else is refused" {
   expect parse(each("", "H7", "c7", "C8", "C/", "C/H", "C/E7", "Cmajor7", "N.C.", "D.C.")) is none
 }

@@ -143,6 +143,56 @@ test "a repeat can make a chord long enough to keep its own scale" with scenario
   })
 }
 
+test "a sus with a number has its seventh, and is listed as it was typed" with scenarios {
+  with_tool(() => {
+    input = "1/4 Gsus9 | % | % | Fsus13 | % | % | Dsus7 | % | %\n"
+    expect run_command("-c 1 -s 10", input).stdout == """
+      1 chorus of 9 bars at tempo 120, with seed 10
+
+      Chorus 1 of 1
+      bar beat  chord   note  E1          E2          E3    job
+        1    1  Gsus9   G2    .           .  o        .     root of Gsus9, stepping down to F2, the flat 7th of Gsus9
+        2    1  Gsus9   F2    .           .o          .     flat 7th of Gsus9, stepping up to G2, the root of Gsus9
+        3    1  Gsus9   G2    .           .  o        .     root of Gsus9, stepping down to F2, the root of Fsus13
+        4    1  Fsus13  F2    .           .o          .     root of Fsus13, stepping down to Eb2, the flat 7th of Fsus13
+        5    1  Fsus13  Eb2   .          o.           .     flat 7th of Fsus13, stepping up to F2, the root of Fsus13
+        6    1  Fsus13  F2    .           .o          .     root of Fsus13
+        7    1  Dsus7   D2    .         o .           .     root of Dsus7, stepping down to C2, the flat 7th of Dsus7
+        8    1  Dsus7   C2    .       o   .           .     flat 7th of Dsus7, stepping up to D2, the root of Dsus7
+        9    1  Dsus7   D2    .         o .           .     root of Dsus7, left to ring
+
+      """
+  })
+}
+
+test "other symbols from fake books are played, and listed as they were typed" with scenarios {
+  with_tool(() => {
+    expect run_command("-c 1 -s 3", input: "C6-9 | Ami(ma7) | Dm9(maj7) | FMadd9\n").stdout == """
+      1 chorus of 4 bars at tempo 120, with seed 3
+
+      Chorus 1 of 1
+      bar beat  chord      note  E1          E2          E3    job
+        1    1  C6-9       C2    .       o   .           .     root of C6-9
+             2             D2    .         o .           .     scale step (2nd) down to C2
+             3             C2    .       o   .           .     root of C6-9
+             4             B1    .      o    .           .     scale step (major 7th) down to A1, the root of Ami(ma7)
+        2    1  Ami(ma7)   A1    .    o      .           .     root of Ami(ma7)
+             2             G#1   .   o       .           .     major 7th of Ami(ma7)
+             3             C2    .       o   .           .     minor 3rd of Ami(ma7)
+             4             A1    .    o      .           .     root of Ami(ma7)
+        3    1  Dm9(maj7)  D2    .         o .           .     root of Dm9(maj7)
+             2             C2    .       o   .           .     half-step approach up to C#2, the major 7th of Dm9(maj7)
+             3             C#2   .        o  .           .     major 7th of Dm9(maj7)
+             4             E2    .           o           .     half-step approach up to F2, the root of FMadd9
+        4    1  FMadd9     F2    .           .o          .     root of FMadd9
+             2             D2    .         o .           .     scale step (6th) up to E2
+             3             E2    .           o           .     scale step (major 7th) up to F2
+             4             F2    .           .o          .     root of FMadd9, left to ring
+
+      """
+  })
+}
+
 test "a reader that goes away ends the tool with 141" with scenarios {
   with_tool(() => {
     process = start_command("tune")
