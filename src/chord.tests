@@ -128,6 +128,55 @@ test "a fake book's sus9 has a seventh, and its 6-9 has no flat" {
   expect spelled("C6-9") == "C E G A +D"
 }
 
+// Each way that a fake book may write a chord, with the usual way.
+fn synonyms() -> List<(Text, Text)> {
+  var pairs: List<(Text, Text)> = [("6-9", "6/9"), ("7-9", "7b9"), ("13-9", "13b9")]
+  for number in ["7", "9", "13"] { pairs.push(("sus{number}", "{number}sus4")) }
+  for added in ["add9", "add2", "add11"] {
+    for major in ["maj", "Maj", "MAJ", "Ma", "MA", "M"] { pairs.push(("{major}{added}", added)) }
+  }
+
+  for minor in ["min", "Min", "MIN", "mi", "Mi", "MI", "m", "-", "−"] {
+    pairs.push(("{minor}6-9", "m6/9"))
+    for major in ["maj", "Maj", "MAJ", "ma", "Ma", "MA", "M"] {
+      pairs.push(("{minor}({major}7)", "m(maj7)"))
+      for number in ["9", "11", "13"] {
+        pairs.push(("{minor}{number}({major}7)", "m(maj{number})"))
+      }
+    }
+  }
+
+  pairs
+}
+
+test "a fake book's symbol is the usual one's chord, on any root and whatever follows it" {
+  tail = each("", "(#11)", "b13", "/E")
+  pairs = synonyms()
+  var misread = List<Text>()
+  for letter in Letter.all {
+    for sign in ["", "b", "#", "♭", "♯"] {
+      root = "{letter.name.upper_ascii()}{sign}"
+      for (written, usual) in pairs {
+        symbol = "{root}{written}{tail}"
+        meant = parse("{root}{usual}{tail}") else panic("the usual spelling is read")
+        if parse(symbol) != some(Chord { ..meant, symbol }) { misread.push(symbol) }
+      }
+    }
+  }
+
+  expect misread == []
+}
+
+test "symbols that only look like those keep their own notes" {
+  expect spelled("Gsus2") == "G A D"
+  expect spelled(each("Gsus4(9)", "Gsus(9)", "Gsusadd9")) == "G C D +A"
+  expect spelled("Gmaj7sus9") == "G C D F# +A"
+  expect spelled(each("C6(-9)", "C6b9")) == "C E G A +Db"
+  expect spelled("C7b6-9") == "C E G Bb +Ab +Db"
+  expect spelled("Cm(Madd9)") == "C Eb G B +D"
+  expect parse(each("Cm7(maj7)", "C7(maj7)", "Cm9(maj)", "Gsus47")) is none
+}
+
 test "anything else is refused" {
   expect parse(each("", "H7", "c7", "C8", "C/", "C/H", "C/E7", "Cmajor7", "N.C.", "D.C.")) is none
 }
