@@ -7,9 +7,6 @@
   the track stops with the chart's last beat, and lets that note ring.
 - The spec says "writes and plays", and also "prints or saves". The command saves a WAV for any
   player, and doesn't open a sound device.
-- What do Gsus9, Gsus13 and C6-9 mean? The first two are read with no seventh, so the bass may pass
-  through F#, though a jazz player would mean G9sus4 and G13sus4. The last is read as C6 with a flat
-  9th, and not as C6/9. They could be read the other way, or refused.
 - Is a change of octave enough to vary the route? Where every beat has a new chord, a chorus can be
   the one before in other octaves, and it has to be if they're all slash chords. In 2/4, that can
   force a leap of over an octave. A tune of a few bars can also repeat an earlier chorus exactly,
@@ -48,6 +45,10 @@
   approach may be any note.
 - A note that a symbol spells out and then displaces is still passed through, so Cm7sus4 has an Eb
   in its scale, and no E. Cm(maj) is Cm(maj7).
+- Gsus7, Gsus9 and Gsus13 are G7sus4, G9sus4 and G13sus4. Gsus2, Gsus4(9) and Gsus11 have no seventh.
+- C6-9 is C6/9, and Cm6-9 is Cm6/9. C7-9 and C6(-9) have a flat 9th.
+- Cmi(ma7) and CMI(MA7) are Cm(maj7). Cm9(maj7) is Cm(maj9), and likewise with 11 or 13. CMadd9 is
+  Cadd9. Every symbol is listed as it was typed.
 - A bar whose chords and slashes don't divide its beats evenly is refused. N.C. is refused too,
   since every beat has a note.
 - An ending's number is part of its barline, so `:|2. | C` has an empty bar. So has `|| :|:`, since

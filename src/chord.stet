@@ -118,11 +118,31 @@ fn read_triad(edit scanner: Scanner) -> Triad {
   :major
 }
 
-// Reads the triad and the number after it, as in m7, maj9 or dim.
+// Takes a "maj", however it's spelled, with any bracket that opens before it.
+fn eat_major(edit scanner: Scanner) -> Bool {
+  var ahead = copy scanner
+  _ = ahead.eat("(")
+
+  // The a of "Madd9" belongs to the word after the M.
+  spellings = if comes_next(ahead, "Madd Maug Malt") { "M" } else { "maj Maj MAJ Ma MA ma M" }
+  if not eat_any(edit ahead, spellings) { return false }
+  scanner = ahead
+  true
+}
+
+fn eat_major_seven(edit scanner: Scanner) -> Bool {
+  var ahead = copy scanner
+  if not (eat_major(edit ahead) and ahead.eat("7")) { return false }
+  scanner = ahead
+  true
+}
+
+// Reads the triad and the number after it, as in m7, maj9, sus7 or dim.
 fn read_quality(edit scanner: Scanner) -> Stack {
+  is_suspended = comes_next(scanner, "sus7 sus9 sus13") and scanner.eat("sus")
   triad = read_triad(edit scanner)
   var stack = match triad {
-    :major => Stack {}
+    :major => Stack { third: if is_suspended { :four } else { :three } }
     :minor => Stack { third: :flat_three }
     :augmented => Stack { fifth: :sharp_five }
     :diminished => Stack { third: :flat_three, fifth: :flat_five }
@@ -132,7 +152,7 @@ fn read_quality(edit scanner: Scanner) -> Stack {
   // A triangle is a major seventh even with no number, as is the "maj" of "Cm(maj)". But "Cmaj" is
   // only a triad.
   has_triangle = eat_any(edit scanner, "Δ ∆ △ ^")
-  is_major = has_triangle or eat_any(edit scanner, "maj Maj MAJ Ma MA ma M (maj (Maj (M")
+  is_major = has_triangle or eat_major(edit scanner)
   seventh: Degree = if is_major {
     :seven
   } else if triad is :diminished {
@@ -143,6 +163,7 @@ fn read_quality(edit scanner: Scanner) -> Stack {
 
   if scanner.eat("6") {
     stack.top = :six
+    if scanner.eat("-9") { stack.colors = [:two] }  // This dash is the slash of 6/9, and no flat.
   } else if scanner.eat("7") {
     stack.top = seventh
   } else if scanner.eat("9") {
@@ -159,6 +180,14 @@ fn read_quality(edit scanner: Scanner) -> Stack {
     stack.top = seventh
   } else if triad is :major and scanner.eat("5") {
     stack.third = none
+  }
+
+  // A minor 9th, 11th or 13th may name its seventh afterwards, as in Cm9(maj7).
+  if triad is :minor
+      and stack.top == :flat_seven
+      and stack.colors.has(:two)
+      and eat_major_seven(edit scanner) {
+    stack.top = :seven
   }
 
   stack
