@@ -93,7 +93,9 @@ fn passing_steps(chord: Chord, hints: [Name]) -> List<Degree> {
   var steps = chord.colors
   for choices in open_choices(written) {
     invariant every step in steps {
-      chord.colors.has(step) or every degree in written { degree.letters != step.letters }
+      chord.colors.has(step)
+        or (step.half_steps is not 3 | 4
+          and every degree in written { degree.letters != step.letters })
     }
 
     usual = choices.first() else continue
