@@ -51,14 +51,8 @@ fn steps_by_beat(beats: [Beat]) -> List<List<Degree>> {
     change_of_beat.push(changes.size - 1)
   }
 
-  var is_long = List.filled(changes.size, false), start = 0
-  for stretch in beats.chunks_by(beat => beat.chord.sound()) {
-    if whole_bars(stretch) >= long_chord_bars {
-      for change in change_of_beat[start..start + stretch.size] { is_long[change] = true }
-    }
-
-    start += stretch.size
-  }
+  var is_long = List.filled(changes.size, false)
+  for at, is_marked in mark_long_stretches(beats) { is_long[change_of_beat[at]] = is_marked }
 
   scales = List.filled_by(changes.size, at => {
     around = if is_long[at] { hints([changes[at]], 0) } else { hints(changes, at) }
@@ -66,6 +60,19 @@ fn steps_by_beat(beats: [Beat]) -> List<List<Degree>> {
   })
 
   change_of_beat.map(change => scales[change])
+}
+
+// Says of each beat whether it's in a long stretch of one chord, however that's spelled.
+fn mark_long_stretches(beats: [Beat]) -> List<Bool> {
+  claim result.size == beats.size
+
+  var marks = List<Bool>()
+  for at, beat in beats {
+    if beats.get(at + 1)?.chord.sound() == beat.chord.sound() { continue }
+    marks.grow_to(at + 1, whole_bars(beats[marks.size..at + 1]) >= long_chord_bars)
+  }
+
+  marks
 }
 
 // Counts the bars that both begin and end within these beats.
