@@ -1,20 +1,9 @@
 # Notes
 
 ## Open questions
-- Is the chart in concert pitch? A saxophonist's book may be in B flat or E flat. The spec doesn't
-  say, so the bass plays the chords as they're typed.
-- Should the track end on an added tonic bar? That would be a bar that the chart doesn't have, so
-  the track stops with the chart's last beat, and lets that note ring.
-- The spec says "writes and plays", and also "prints or saves". The command saves a WAV for any
-  player, and doesn't open a sound device.
-- Is a change of octave enough to vary the route? Where every beat has a new chord, a chorus can be
-  the one before in other octaves, and it has to be if they're all slash chords. In 2/4, that can
-  force a leap of over an octave. A tune of a few bars can also repeat an earlier chorus exactly,
-  though never the one just before.
-- Should Ctrl-C clean up? A run that's interrupted while it saves leaves a hidden, unfinished file
-  beside the track, which can be as large as the track, until that track is next saved.
-- Should the track's last beat have a hi-hat and a swung note? It has neither, so that it rings out
-  as an ending.
+- Should Cm(no3) pass through Eb? Its m spells that note, as in Cm7sus4, and its no3 takes it away.
+  For now the m counts.
+- Should Gsus11 have a seventh, as Gsus9 and Gsus13 do? For now it has none.
 
 ## Rules that must always hold
 1. Every bar has exactly its number of beats, with one note on each.
@@ -41,11 +30,11 @@
 - C11 is played as C9sus4, and an alt chord has no fifth. Cb5 is C flat with no third, so write
   C(b5) for the other meaning.
 - Under a sus, 5 or no3 chord, or one that's played as a sus, no scale step is a major or minor
-  third, unless the symbol spells that note, as Cm7sus4, Cm(no3) and C7sus4(#9) do. A half-step
-  approach may be any note.
+  third, unless the symbol spells that note, as Cm7sus4 and C7sus4(#9) do. A half-step approach may
+  be any note.
 - A note that a symbol spells out and then displaces is still passed through, so Cm7sus4 has an Eb
   in its scale, and no E. Cm(maj) is Cm(maj7).
-- Gsus7, Gsus9 and Gsus13 are G7sus4, G9sus4 and G13sus4. Gsus2, Gsus4(9) and Gsus11 have no seventh.
+- Gsus7, Gsus9 and Gsus13 are G7sus4, G9sus4 and G13sus4. Gsus2 and Gsus4(9) have no seventh.
 - C6-9 is C6/9, and Cm6-9 is Cm6/9. C7-9 and C6(-9) have a flat 9th.
 - Cmi(ma7) and CMI(MA7) are Cm(maj7). Cm9(maj7) is Cm(maj9), and likewise with 11 or 13. CMadd9 is
   Cadd9. Every symbol is listed as it was typed.
@@ -60,10 +49,14 @@
 - The last ending runs to the next `||`, `|]` or `|:`, or to the end. Every chorus takes every
   repeat and ending.
 - An ending takes its meter, and what `%` and `/` refer to, from the bar before the first ending.
+- A change of octave is enough to vary a bar. A short tune may repeat an earlier chorus, though not
+  the one just before.
 - The listing numbers bars as they're written, so a repeated bar keeps its number.
 - The count-in has the meter of the first bar that's played, and its first click is louder.
 - The cymbal's swung note and the hi-hat go with each even-numbered beat of a bar, except the
   track's last beat. The swing evens out at fast tempos.
+- The track ends with the chart's last beat, which is left to ring. No tonic bar is added.
+- The command plays by saving a WAV, and opens no sound device.
 - The bass is tuned to A at 440 Hz.
 - The tempo is a whole number from 1 to 1000, since faster notes are too short to have a pitch. The
   length is limited only by the WAV format, to about 13 and a half hours.

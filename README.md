@@ -24,7 +24,8 @@ The last of those saves practice.wav, and its listing begins:
 The defaults are tempo 120 and 3 choruses. `--seed 2`, or any other number, gives another line. The
 track starts with a bar of clicks, and a louder cymbal marks the top of each chorus.
 
-The track only replaces a file that's empty or is a WAV.
+The track only replaces a file that's empty or is a WAV. An interrupted save may leave a hidden,
+unfinished file beside the track, until that track is next saved.
 
 It exits with 1 for a mistake in the chart, and with 3 if it can't write its output. It exits with 2
 for a bad option, an unreadable chart, a track that's too long, or a file of the track's name that
