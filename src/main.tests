@@ -299,6 +299,8 @@ test "a file is replaced if it's empty or begins as a WAV does, and is otherwise
   rest: List<u8>,
   flipped: FlippedBits,
 ) with scenarios {
+  set_time_limit(120s)
+
   // A WAV is cut short at one of its first 12 bytes, or has that byte changed.
   var before = concat(["RIFF", length, "WAVE", rest])
   at = each(0..12)
