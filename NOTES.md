@@ -1,9 +1,8 @@
 # Notes
 
 ## Open questions
-- Should Cm(no3) pass through Eb? Its m spells that note, as in Cm7sus4, and its no3 takes it away.
-  For now the m counts.
-- Should Gsus11 have a seventh, as Gsus9 and Gsus13 do? For now it has none.
+- When a moved chorus's spelling is chosen, do a slash bass and the 9th, 11th and 13th count among
+  "the chords' own notes"? For now they don't, as in rule 3.
 
 ## Rules that must always hold
 1. Every bar has exactly its number of beats, with one note on each.
@@ -17,6 +16,8 @@
 8. The track never replaces a file of mine that has anything in it but a WAV.
 9. Every bar that I write is played, or the chart is refused.
 10. A scale step never contradicts the chord's symbol, nor adds a third that the symbol took away.
+11. Every chord sounds in its chorus's key: what I read, played on my horn, fits the bass.
+12. Every rule of the line holds in every key, and across each change of key.
 
 ## Other rules
 - A slash chord always begins on its bass note. Other chords usually begin on the root, and
@@ -30,14 +31,15 @@
 - C11 is played as C9sus4, and an alt chord has no fifth. Cb5 is C flat with no third, so write
   C(b5) for the other meaning.
 - Under a sus, 5 or no3 chord, or one that's played as a sus, no scale step is a major or minor
-  third, unless the symbol spells that note, as Cm7sus4 and C7sus4(#9) do. A half-step approach may
-  be any note.
+  third, unless the symbol spells that note, as Cm7sus4, Cm(no3) and C7sus4(#9) do. A half-step
+  approach may be any note.
 - A note that a symbol spells out and then displaces is still passed through, so Cm7sus4 has an Eb
   in its scale, and no E. Cm(maj) is Cm(maj7).
-- Gsus7, Gsus9 and Gsus13 are G7sus4, G9sus4 and G13sus4. Gsus2 and Gsus4(9) have no seventh.
+- Gsus7, Gsus9, Gsus11 and Gsus13 are G7sus4, G9sus4, G11 and G13sus4. Gsus2 and Gsus4(9) have no
+  seventh.
 - C6-9 is C6/9, and Cm6-9 is Cm6/9. C7-9 and C6(-9) have a flat 9th.
 - Cmi(ma7) and CMI(MA7) are Cm(maj7). Cm9(maj7) is Cm(maj9), and likewise with 11 or 13. CMadd9 is
-  Cadd9. Every symbol is listed as it was typed.
+  Cadd9. Every symbol is listed as it was typed, unless its chorus is moved.
 - A bar whose chords and slashes don't divide its beats evenly is refused. N.C. is refused too,
   since every beat has a note.
 - An ending's number is part of its barline, so `:|2. | C` has an empty bar. So has `|| :|:`, since
@@ -62,5 +64,24 @@
   length is limited only by the WAV format, to about 13 and a half hours.
 - A file counts as a WAV if it begins with `RIFF`, and its 9th to 12th bytes are `WAVE`. One whose
   start can't be read is left alone, and the command exits with 3.
-- The same chart, seed and number of choruses give the same notes, at any tempo. Another number of
-  choruses gives another line, from the first chorus on.
+- The same chart, keys, seed and number of choruses give the same notes, at any tempo. Another
+  number of choruses gives another line, from the first chorus on.
+
+## Other rules, for keys and horns
+- In every key, each chord's scale has the degrees that it has in the chart as typed. So the chords
+  of the next key never settle a scale.
+- Where the key changes, no bar has the pitches that it had in the chorus before, nor those pitches
+  moved by the step. Counted in degrees, choruses differ about as much as they do in one key.
+- A run that stays in one key makes the same track as the chart retyped in the sounding key, where
+  that has the same scales. Retyped means spelled as a concert listing of that key would be.
+- A chorus's heading gives its distance from the typed chart, from down 5 to up 6. At no distance,
+  the heading says nothing of it, and the symbols are as typed.
+- In a moved chorus, all roots and basses move by one interval. It's the one that gives the chords'
+  own notes the fewest sharps and flats, counted on every beat that's played, with a double as two.
+  On a tie, it's the flatter. Then a root or bass that's Cb, Fb, E#, B#, a double or a triple takes
+  its simpler name, so Cb is B and E## is F#.
+- A moved root or bass is written with b or #, even if it was typed with ♭ or ♯.
+- The rest of a symbol stays as typed, in brackets if the command would misread it. So Bb#11/D up 2
+  is C(#11)/E, and up 5 is Eb#11/G.
+- Notes are named under the chord as it's listed. A horn's names have no octave, and `sounds` names
+  the black keys as flats.
