@@ -139,7 +139,7 @@ fn eat_major_seven(edit scanner: Scanner) -> Bool {
 
 // Reads the triad and the number after it, as in m7, maj9, sus7 or dim.
 fn read_quality(edit scanner: Scanner) -> Stack {
-  is_suspended = comes_next(scanner, "sus7 sus9 sus13") and scanner.eat("sus")
+  is_suspended = comes_next(scanner, "sus7 sus9 sus11 sus13") and scanner.eat("sus")
   triad = read_triad(edit scanner)
   var stack = match triad {
     :major => Stack { third: if is_suspended { :four } else { :three } }

@@ -131,6 +131,7 @@ test "a fake book's sus9 has a seventh, and its 6-9 has no flat" {
 // Each way that a fake book may write a chord, with the usual way.
 fn synonyms() -> List<(Text, Text)> {
   var pairs: List<(Text, Text)> = [("6-9", "6/9"), ("7-9", "7b9"), ("13-9", "13b9")]
+  pairs.push(("sus11", "11"))
   for number in ["7", "9", "13"] { pairs.push(("sus{number}", "{number}sus4")) }
   for added in ["add9", "add2", "add11"] {
     for major in ["maj", "Maj", "MAJ", "Ma", "MA", "M"] { pairs.push(("{major}{added}", added)) }
@@ -170,6 +171,7 @@ test "a fake book's symbol is the usual one's chord, on any root and whatever fo
 test "symbols that only look like those keep their own notes" {
   expect spelled("Gsus2") == "G A D"
   expect spelled(each("Gsus4(9)", "Gsus(9)", "Gsusadd9")) == "G C D +A"
+  expect spelled(each("Gsus4(11)", "Gsus(11)")) == "G C D +C"
   expect spelled("Gmaj7sus9") == "G C D F# +A"
   expect spelled(each("C6(-9)", "C6b9")) == "C E G A +Db"
   expect spelled("C7b6-9") == "C E G Bb +Ab +Db"

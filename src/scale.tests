@@ -46,7 +46,7 @@ test "a suspended chord keeps its 4th when it's said to have no third" {
 test "a chord with no third only passes through one that its symbol spells" {
   expect first_scale(each("C7sus4", "C11")) == "C D F G A Bb"
   expect first_scale(each("C5", "Csus2", "C(no3)")) == "C D F G A B"
-  expect first_scale("Cm7sus4") == "C D Eb F G A Bb"
+  expect first_scale(each("Cm7sus4", "Cm(no3)")) == "C D Eb F G A Bb"
   expect first_scale("C7sus4(#9)") == "C D# F G A Bb"
 }
 
