@@ -21,6 +21,20 @@ pub fn Chord.degree_of(self, class: PitchClass) -> Degree? {
 // The note that belongs at the bottom of the chord.
 pub fn Chord.bottom(self) -> Name { @bass else @root }
 
+// The same kind of chord on another root and bass. The rest of its symbol stays as it was typed.
+pub fn Chord.renamed(self, root: Name, bass: Name?) -> Chord {
+  var scanner = scan.new(if @bass is none { @symbol[..] } else { @symbol.cut_last('/').0 })
+  _ = eat_any(edit scanner, "A B C D E F G") and eat_any(edit scanner, signs)
+
+  // A sign straight after a bare letter would be read as the root's.
+  needs_brackets = root.accidental is :natural and comes_next(scanner, signs)
+  rest = if needs_brackets { "({scanner.rest})" } else { "{scanner.rest}" }
+  slash = bass.map(name => "/{name.text()}") else ""
+  Chord { symbol: "{root.text()}{rest}{slash}", root, bass, tones: @tones, colors: @colors }
+}
+
+const signs = "b # ♭ ♯"
+
 // What a chord is, however it was spelled, so D#m7 and Eb-7 have the same sound.
 pub data Sound { root: PitchClass, bottom: PitchClass, tones: List<Degree>, notes: Set<Degree> }
 

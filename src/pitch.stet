@@ -56,6 +56,20 @@ pub fn Name.class(self) -> PitchClass {
 
 pub fn Name.class_above(self, degree: Degree) -> PitchClass { (@class() + degree.half_steps) % 12 }
 
+// How many fifths above C it's spelled, so F# is 6 and Gb is -6.
+pub fn Name.fifths(self) -> Int { natural_fifths(Int(@letter)) + 7 * @accidental.half_steps }
+
+// How many fifths above the root it's spelled.
+pub fn Degree.fifths(self) -> Int {
+  natural_fifths(@letters) + 7 * (@half_steps - Letter.all[@letters].half_steps)
+}
+
+// The white keys run F C G D A E B, from -1 to 5, so each letter is two fifths on from the last.
+fn natural_fifths(letters_above_c: Int) -> Int { (2 * letters_above_c + 1) % 7 - 1 }
+
+// How many sharps the note has that's so many fifths above C. A flat counts as -1.
+pub fn sharps_at(fifths: Int) -> Int { (fifths + 1).floor_div(7) }
+
 // Spells the note at that degree above this one. A double sharp or flat gets a simpler name.
 pub fn Name.above(self, degree: Degree) -> Name {
   class = @class_above(degree)
