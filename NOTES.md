@@ -3,6 +3,8 @@
 ## Open questions
 - When a moved chorus's spelling is chosen, do a slash bass and the 9th, 11th and 13th count among
   "the chords' own notes"? For now they don't, as in rule 3.
+- After `--step 7`, may a bar be the one from the chorus before, moved down 5? For now it may, since
+  a change of octave is enough to vary a bar. It happens in up to 1 bar in 100 of the sample blues.
 
 ## Rules that must always hold
 1. Every bar has exactly its number of beats, with one note on each.

@@ -3,33 +3,58 @@
 import random
 import ./contour
 import ./form { Bar, Beat, Count, Section }
-import ./note { Note, begins_well, does_its_job, keeps_to_scale }
+import ./key { Keys, Move }
+import ./note { Note, begins_well, does_its_job, does_its_job_in_key, keeps_to_scale }
 import ./pitch { Pitch }
 import ./route
 import ./scale { Context }
 import ./taste { Wish }
+import ./transpose
 
 // A longer chorus is searched a stretch at a time, since the search keeps 6 KB for each beat.
 const stretch_size = 512
 
-// Here and below, `following` is the next chorus, which is empty after the last.
-spec fn is_played_well(beats: [Beat], chorus: [Note], following: [Note], at: Int) -> Bool {
+// Here and below, `beats` are as they were typed, and `following` is the next chorus, which is
+// empty after the last. The two choruses sound `key` and `following_key` half steps above them.
+spec fn is_played_well(
+  beats: [Beat],
+  chorus: [Note],
+  following: [Note],
+  key: Int,
+  following_key: Int,
+  at: Int,
+) -> Bool {
   note = chorus.get(at) else return false
   beat = beats.get(at) else return false
   next_beat = beats.get(at + 1) else beats[0]
   next = chorus.get(at + 1) else following.first()
-  begins_well(beat, note.pitch) and does_its_job(beat, note, next_beat, next?.pitch)
+  next_key = if at + 1 < beats.size { key } else { following_key }
+  begins_well(beat, note.pitch - key)
+    and does_its_job_in_key(beat, note, next_beat, next?.pitch, key, next_key)
 }
 
-// A bar's second beat, or its only one, is never the same note in two choruses running.
-spec fn is_fresh(beats: [Beat], chorus: [Note], following: [Note], at: Int) -> Bool {
+// A bar's second beat, or its only one, is never the same note in two choruses running, nor that
+// note moved by the step between them.
+spec fn is_fresh(beats: [Beat], chorus: [Note], following: [Note], step: Int, at: Int) -> Bool {
   beat = beats.get(at) else return false
   is_fork = if beat.meter == 1 { beat.number == 1 } else { beat.number == 2 }
-  not is_fork or chorus.get(at)?.pitch != following.get(at)?.pitch
+  not is_fork or (differs(chorus, following, 0, at) and differs(chorus, following, step, at))
 }
 
-// Returns each chorus's notes. The same seed always gives the same line.
-pub fn plan(beats: [Beat], chorus_count: Count, seed: Int) -> List<List<Note>> {
+// Whether the following chorus has anything there but this one's pitch, moved by that much.
+spec fn differs(chorus: [Note], following: [Note], half_steps: Int, at: Int) -> Bool {
+  note = chorus.get(at) else return false
+  later = following.get(at) else return true
+  later.pitch != note.pitch + half_steps
+}
+
+// Returns each chorus's notes, as they sound. The same seed always gives the same line.
+pub fn plan(
+  beats: [Beat],
+  chorus_count: Count,
+  seed: Int,
+  keys: Keys = Keys {},
+) -> List<List<Note>> {
   // Every chorus has one note for each beat.
   claim result.size == chorus_count and every chorus in result { chorus.size == beats.size }
 
@@ -38,93 +63,124 @@ pub fn plan(beats: [Beat], chorus_count: Count, seed: Int) -> List<List<Note>> {
     every note in chorus { 28 <= note.pitch <= 55 }
   }
 
-  // Every chord begins well and every note does its job, from one chorus into the next too.
+  // Every chord begins well and every note does its job in its chorus's key, from one chorus into
+  // the next too.
   claim every index, chorus in result {
     every at in 0..beats.size {
-      is_played_well(beats, chorus, chorus_after(result, index), at)
+      is_played_well(
+        beats,
+        chorus,
+        chorus_after(result, index),
+        keys.sounding(index),
+        keys.sounding(index + 1),
+        at,
+      )
     }
   }
 
-  // Every scale step is in the scale of its own beat.
+  // Every scale step is in the scale that its beat has in the chart as typed.
   claim every chorus in result {
     every at, here in scale.contexts(beats) { keeps_to_scale(here, chorus[at].job) }
   }
 
-  // No bar takes the same route as it did one chorus earlier.
+  // No bar takes the same route as it did one chorus earlier, even moved to the new key.
   claim every index, chorus in result {
-    every at in 0..beats.size { is_fresh(beats, chorus, chorus_after(result, index), at) }
+    every at in 0..beats.size {
+      is_fresh(beats, chorus, chorus_after(result, index), keys.step_after(index), at)
+    }
   }
 
   var rng = random.new(seed)
-  contexts = scale.contexts(beats)
+  typed = scale.contexts(beats)
   aims = contour.draw(beats.size * chorus_count, edit rng)
   var choruses = List.filled(chorus_count, List<Note>())
   for index in reverse 0..chorus_count {
-    wishes = taste.wishes(beats, aims[index * beats.size..], choruses[index + 1..], edit rng)
-    choruses[index] = plan_chorus(beats, contexts, wishes, chorus_after(choruses, index))
+    interval = transpose.interval(beats, keys.sounding(index))
+    contexts = typed.map(here => here.moved(interval))
+    next_top = transpose.interval(beats, keys.sounding(index + 1)).move(beats[0])
+    wishes = taste.wishes(
+      contexts,
+      aims[index * beats.size..],
+      keys,
+      index,
+      choruses[index + 1..],
+      edit rng,
+    )
+    choruses[index] =
+      plan_chorus(contexts, next_top, wishes, chorus_after(choruses, index), keys.step_after(index))
   }
 
   choruses
 }
 
 // The claims of `plan` trust each beat's number, meter and chord. This goes by the chart's bars.
-pub proof fn plays_the_chart(sections: [Section], chorus_count: Count, seed: Int) {
-  // Every bar of every chorus opens on a note of its first chord, and no bar has the same pitches
-  // as it had one chorus earlier.
+pub proof fn plays_the_chart(sections: [Section], chorus_count: Count, seed: Int, keys: Keys) {
+  // Every bar of every chorus opens on a note of its first chord, in that chorus's key. No bar has
+  // the pitches that it had one chorus earlier, nor those pitches moved by the step.
   claim if form.unfold(sections) returns bars
       and form.beats(sections) returns beats
-      and plan(beats, chorus_count, seed) returns choruses {
+      and plan(beats, chorus_count, seed, keys) returns choruses {
     every place in 0..bars.size {
-      opens_well(bars, place, choruses) and varies(bars, place, choruses)
+      opens_well(bars, place, choruses, keys) and varies(bars, place, choruses, keys)
     }
   }
 
   if form.unfold(sections) returns bars
       and form.beats(sections) returns beats
-      and plan(beats, chorus_count, seed) returns choruses {
+      and plan(beats, chorus_count, seed, keys) returns choruses {
     prove every place in 0..bars.size {
-      opens_well(bars, place, choruses) and varies(bars, place, choruses)
+      opens_well(bars, place, choruses, keys) and varies(bars, place, choruses, keys)
     } by {
-      plays_the_bar(bars, place, beats, choruses)
+      plays_the_bar(bars, place, beats, choruses, keys)
     }
   }
 }
 
-proof fn plays_the_bar(bars: [Bar], place: Int, beats: [Beat], choruses: [List<Note>]) {
+proof fn plays_the_bar(bars: [Bar], place: Int, beats: [Beat], choruses: [List<Note>], keys: Keys) {
   require form.is_laid_out(bars, place, beats)
   require every index, chorus in choruses {
+    following = chorus_after(choruses, index)
     every at in 0..beats.size {
-      is_played_well(beats, chorus, chorus_after(choruses, index), at)
-        and is_fresh(beats, chorus, chorus_after(choruses, index), at)
+      is_played_well(beats, chorus, following, keys.sounding(index), keys.sounding(index + 1), at)
+        and is_fresh(beats, chorus, following, keys.step_after(index), at)
     }
   }
 
-  claim opens_well(bars, place, choruses) and varies(bars, place, choruses)
+  claim opens_well(bars, place, choruses, keys) and varies(bars, place, choruses, keys)
 
   start = form.downbeat(bars, place)
   prove every index, chorus in choruses {
-    is_played_well(beats, chorus, chorus_after(choruses, index), start)
+    is_played_well(
+      beats,
+      chorus,
+      chorus_after(choruses, index),
+      keys.sounding(index),
+      keys.sounding(index + 1),
+      start,
+    )
   }
 
   // Two choruses part on the bar's second beat, or on its only one.
   fork = start + min(1, bars[place].meter - 1)
   prove every index in 1..choruses.size {
-    choruses[index - 1].get(fork)?.pitch != choruses[index].get(fork)?.pitch
+    differs(choruses[index - 1], choruses[index], 0, fork)
+      and differs(choruses[index - 1], choruses[index], keys.step_after(index - 1), fork)
   }
 }
 
-spec fn opens_well(bars: [Bar], place: Int, choruses: [List<Note>]) -> Bool {
-  every chorus in choruses {
+spec fn opens_well(bars: [Bar], place: Int, choruses: [List<Note>], keys: Keys) -> Bool {
+  every index, chorus in choruses {
     chorus.get(form.downbeat(bars, place)) is some(first)
-      and note.belongs_to(bars[place].slots[0].chord, first.pitch)
+      and note.belongs_to(bars[place].slots[0].chord, first.pitch - keys.sounding(index))
   }
 }
 
-spec fn varies(bars: [Bar], place: Int, choruses: [List<Note>]) -> Bool {
+spec fn varies(bars: [Bar], place: Int, choruses: [List<Note>], keys: Keys) -> Bool {
   start = form.downbeat(bars, place)
   every index in 1..choruses.size {
     any at in start..start + bars[place].meter {
-      choruses[index - 1].get(at)?.pitch != choruses[index].get(at)?.pitch
+      differs(choruses[index - 1], choruses[index], 0, at)
+        and differs(choruses[index - 1], choruses[index], keys.step_after(index - 1), at)
     }
   }
 }
@@ -136,32 +192,41 @@ pub fn chorus_after(choruses: [List<Note>], index: Size) -> [Note] {
   if index + 1 < choruses.size { choruses[index + 1][..] } else { [] }
 }
 
+// `contexts` are in the key that sounds, and `next_top` is the following chorus's first beat, in
+// its own key.
 fn plan_chorus(
-  beats: [Beat],
   contexts: [Context],
+  next_top: Beat,
   wishes: [Wish],
   following: [Note],
+  step: Move,
 ) -> List<Note> {
-  proved require contexts.size == beats.size
-    and every at, beat in beats { contexts[at].beat == beat }
-  claim result.size == beats.size
-  claim every at in 0..beats.size { is_played_well(beats, result, following, at) }
-  claim every at in 0..beats.size { is_fresh(beats, result, following, at) }
-  claim every at, here in contexts { keeps_to_scale(here, result[at].job) }
+  claim result.size == contexts.size
+  claim every at, here in contexts {
+    next = note_at(result, following, at + 1)
+    begins_well(here.beat, result[at].pitch)
+      and does_its_job(here.beat, result[at], beat_at(contexts, next_top, at + 1), next?.pitch)
+      and keeps_to_scale(here, result[at].job)
+  }
+
+  claim every at, here in contexts {
+    not (note.echo_to_avoid(here.beat, following, step, at) is some(echo)
+      and echo.repeats(result[at].pitch))
+  }
 
   // Each of these notes is replaced before it's read.
-  var chorus = List.filled(beats.size, Note { pitch: pitch.lowest, job: :bass_note })
-  var routes = route.search(contexts, following, 0, [])
-  for at in reverse 0..beats.size {
-    if at + 1 == beats.size or (at + 1) % stretch_size == 0 {
+  var chorus = List.filled(contexts.size, Note { pitch: pitch.lowest, job: :bass_note })
+  var routes = route.search(contexts, following, step, 0, [])
+  for at in reverse 0..contexts.size {
+    if at + 1 == contexts.size or (at + 1) % stretch_size == 0 {
       first = at - at % stretch_size
-      routes = route.search(contexts, following, first, wishes[first..at + 1])
+      routes = route.search(contexts, following, step, first, wishes[first..at + 1])
     }
 
-    next_beat = beats.get(at + 1) else beats[0]
+    next_beat = beat_at(contexts, next_top, at + 1)
     next = note_at(chorus, following, at + 1)
     after_next = note_at(chorus, following, at + 2)
-    avoid = note.pitch_to_avoid(beats[at], following, at)
+    avoid = note.echo_to_avoid(contexts[at].beat, following, step, at)
     options = note.options(contexts[at], next_beat, next?.pitch, avoid)
     chorus[at] = options.min_by(option => routes.cost(at, option, next, after_next))
       else panic("every beat has an option")
@@ -173,4 +238,8 @@ fn plan_chorus(
 // Counts on from one chorus into the next.
 fn note_at(chorus: [Note], following: [Note], at: Int) -> Note? {
   chorus.get(at) else following.get(at - chorus.size)
+}
+
+fn beat_at(contexts: [Context], next_top: Beat, at: Size) -> read Beat {
+  if at < contexts.size { contexts[at].beat } else { next_top }
 }

@@ -1,6 +1,6 @@
 import ./chart
 import ./form
-import ./samples { Few, SampleChart, chart_text }
+import ./samples { Few, SampleChart, SampleKeys, chart_text }
 
 const blues: Str = embed "../charts/blues.txt"
 const standard: Str = embed "../charts/minor-standard.txt"
@@ -10,13 +10,15 @@ test "any chart gets a line that keeps the rules" (
   bars: SampleChart,
   chorus_count: Few,
   seed: Int,
+  some_keys: SampleKeys,
 ) {
-  notes =
-    plan(form.beats(chart.parse(chart_text(bars))), chorus_count, seed).flat_map(chorus => chorus)
+  keys = each(Keys {}, some_keys.keys())
+  beats = form.beats(chart.parse(chart_text(bars)))
+  notes = plan(beats, chorus_count, seed, keys).flat_map(chorus => chorus)
   var at = 0
-  for _ in 0..chorus_count {
+  for chorus in 0..chorus_count {
     for change in bars.flat_map(bar => bar) {
-      first = notes[at].pitch
+      first = notes[at].pitch - samples.distance(keys, chorus) % 12
       if change.bass is some(bass) {
         expect first % 12 == bass.class()
       } else {
@@ -38,12 +40,16 @@ test "any chart gets a line that keeps the rules" (
 // Four choruses, end to end.
 data Performance { beats: List<Beat>, notes: List<Note> }
 
-fn perform(text: Str) -> Performance {
+fn perform(text: Str, keys: Keys = Keys {}) -> Performance {
   beats = form.beats(chart.parse(text))
   Performance {
     beats: beats + beats + beats + beats,
-    notes: plan(beats, 4, each(1, 2)).flat_map(chorus => chorus),
+    notes: plan(beats, 4, each(1, 2), keys).flat_map(chorus => chorus),
   }
+}
+
+fn perform_in_keys(text: Str) -> Performance {
+  perform(text, each(Keys {}, Keys { transpose: 1, step: 5 }))
 }
 
 // The percentage of beats that pass the test. The last is left out, since it leads nowhere.
@@ -54,21 +60,21 @@ fn Performance.percent(self, passes: fn(Int) -> Bool) -> Int {
 fn Performance.move(self, at: Int) -> Int { (@notes[at + 1].pitch - @notes[at].pitch).abs() }
 
 test "the line walks: mostly by step, seldom repeating a note, and never leaping over an octave" {
-  line = perform(each(blues, standard, waltz, "Dm7 | % | % | %", "|: C | F7 | Bm7 :| x50"))
+  line = perform_in_keys(each(blues, standard, waltz, "Dm7 | % | % | %", "|: C | F7 | Bm7 :| x50"))
   expect line.percent(at => line.move(at) is 1 | 2) >= 50
   expect line.percent(at => line.move(at) == 0) <= 2
   for at in 0..line.notes.size - 1 { expect line.move(at) <= 12 }
 }
 
 test "it mixes chord notes, scale steps and approaches" {
-  line = perform(each(blues, standard))
+  line = perform_in_keys(each(blues, standard))
   expect line.percent(at => line.notes[at].job is :chord_note(_)) >= 45
   expect line.percent(at => line.notes[at].job is :scale_step(_)) >= 8
   expect line.percent(at => line.notes[at].job is :approach(_)) >= 10
 }
 
 test "it steers into most chords by step, and lands on most of their roots" {
-  line = perform(each(blues, standard))
+  line = perform_in_keys(each(blues, standard))
   starts = line.percent(at => line.beats[at + 1].starts_chord)
   expect line.percent(at => line.beats[at + 1].starts_chord and line.move(at) <= 2) * 10
     >= starts * 7
@@ -80,7 +86,7 @@ test "it steers into most chords by step, and lands on most of their roots" {
 }
 
 test "it makes long climbs and descents, even when the chord stands still" {
-  line = perform(each(blues, standard, "|: Dm7 :| x12"))
+  line = perform_in_keys(each(blues, standard, "|: Dm7 :| x12"))
   heights = line.notes.chunks(4).map(bar => bar.sum(note => note.pitch) / 4)
   var climbs = 0, descents = 0
   for at in 3..heights.size {
@@ -130,4 +136,85 @@ test "the bass never walks through B as a scale step under G7sus4" {
 test "a seed repeats its line, and another seed gives another" {
   beats = form.beats(chart.parse(blues))
   expect plan(beats, 2, 7) == plan(beats, 2, 7) and plan(beats, 2, 7) != plan(beats, 2, 8)
+}
+
+test "no bar is played as it was before a change of key, nor just moved by the step" (
+  bars: SampleChart,
+  seed: Int,
+  some_keys: SampleKeys,
+) {
+  keys = some_keys.keys()
+  choruses = plan(form.beats(chart.parse(chart_text(bars))), 4, seed, keys)
+  pitches = choruses.map(chorus => chorus.map(note => Int(note.pitch)))
+  for index in 1..4 {
+    step = samples.distance(keys, index) - samples.distance(keys, index - 1)
+    var start = 0
+    for bar in bars {
+      end = start + bar.sum(change => change.beats)
+      (before, after) = (pitches[index - 1][start..end], pitches[index][start..end])
+      expect after != before and after != before.map(pitch => pitch + step)
+      start = end
+    }
+  }
+}
+
+test "every scale step is one that the chart has as typed, though retyping would lose it" {
+  beats = form.beats(chart.parse("C | G/B | Am7 | F"))
+  contexts = scale.contexts(beats)
+  expect scale.contexts(form.beats(chart.parse("Gb | Db/F | Ebm7 | B"))).map(here => here.steps)
+    != contexts.map(here => here.steps)
+  for chorus in plan(beats, 24, 1, each(Keys { transpose: 6 }, Keys { step: 1 })) {
+    for at, note in chorus {
+      if note.job is :scale_step(degree) { expect contexts[at].steps.has(degree) }
+    }
+  }
+}
+
+test "in one key, the line is that of the chart retyped there, if that has the same scales" (
+  bars: SampleChart,
+  half_steps: Move,
+  seed: Int,
+) {
+  beats = form.beats(chart.parse(chart_text(bars)))
+  interval = transpose.interval(beats, half_steps.floor_mod(12))
+  retyped = beats.map(beat => interval.move(beat))
+  if scale.contexts(retyped).map(here => here.steps)
+      == scale.contexts(beats).map(here => here.steps) {
+    expect plan(beats, 2, seed, Keys { transpose: half_steps }) == plan(retyped, 2, seed)
+  }
+}
+
+test "two spellings of a chord become one chord if they're retyped as one" {
+  typed = form.beats(chart.parse("C#7 | Db7 | C#7 | Db7"))
+  retyped = form.beats(chart.parse("F7 | F7 | F7 | F7"))
+  expect plan(typed, 4, 1, Keys { transpose: 4 }) == plan(retyped, 4, 1)
+}
+
+// Of the beats in two choruses that are `apart`, the percentage that have different degrees.
+fn percent_changed(beats: [Beat], keys: Keys, apart: Int) -> Int {
+  choruses = plan(beats, 24, 1, keys)
+  var changed = 0
+  for index in apart..24 {
+    moved = samples.distance(keys, index) - samples.distance(keys, index - apart)
+    for at, note in choruses[index] {
+      if (note.pitch - choruses[index - apart][at].pitch - moved) % 12 != 0 { changed += 1 }
+    }
+  }
+
+  100 * changed / ((24 - apart) * beats.size)
+}
+
+test "counted in degrees, choruses differ about as much through the keys as in one" {
+  beats = form.beats(chart.parse(each(blues, waltz)))
+  apart = each(1, 2)
+  usual = percent_changed(beats, Keys {}, apart)
+  for step in [1, 5, 7, -11] {
+    expect (percent_changed(beats, Keys { step: Move(step) }, apart) - usual).abs() <= 6
+  }
+}
+
+test "a chorus's last note leads into the new key, mostly by step" {
+  choruses = plan(form.beats(chart.parse(blues)), 25, 1, Keys { step: each(1, 5, -2, 6) })
+  moves = List.filled_by(24, at => (choruses[at + 1][0].pitch - choruses[at][47].pitch).abs())
+  expect moves.count(move => move is 1 | 2) * 10 >= moves.size * 7 and moves.all(move => move <= 12)
 }

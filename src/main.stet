@@ -67,7 +67,7 @@ fn chorus_beats(sections: [form.Section], choruses: Count, tempo: Tempo) -> List
 fn run(options: Options) {
   // The line is planned for the chart's own beats, with the choruses and the seed that were asked
   // for.
-  claim before line.plan(planned_beats, chorus_count, seed) {
+  claim before line.plan(planned_beats, chorus_count, seed, _) {
     chorus_count == options.choruses
       and seed == options.seed
       and any read_chart(_) returned chart_read { planned_beats == form.beats(chart_read) }
@@ -76,13 +76,13 @@ fn run(options: Options) {
   // The track and the listing are both made from that one line.
   claim line.plan.calls.size <= 1
   claim before track.write(played_beats, played, tempo, _) {
-    tempo == options.tempo and any line.plan(planned_beats, _, _) returned planned {
+    tempo == options.tempo and any line.plan(planned_beats, _, _, _) returned planned {
       played_beats == planned_beats and played == planned.flat_map(chorus => chorus)
     }
   }
 
   claim before listing.chorus_text(listed_beats, listed, _) {
-    any line.plan(planned_beats, _, _) returned planned {
+    any line.plan(planned_beats, _, _, _) returned planned {
       listed_beats == planned_beats and listed == planned
     }
   }

@@ -1,6 +1,7 @@
 // The rules of a walking line: which notes a beat allows, and what job each would do there.
 import ./chord { Chord }
 import ./form { Beat }
+import ./key { Move }
 import ./pitch { Degree, Name, Pitch, class_of }
 import ./scale { Context }
 
@@ -36,17 +37,29 @@ pub spec fn begins_well(beat: Beat, pitch: Int) -> Bool {
 
 // Whether the note does what its job says, given the pitch on the next beat, if there is one.
 pub spec fn does_its_job(beat: Beat, note: Note, next_beat: Beat, next: Pitch?) -> Bool {
+  does_its_job_in_key(beat, note, next_beat, next, 0, 0)
+}
+
+// The same, for beats that sound `key` and `next_key` half steps above their chords.
+pub spec fn does_its_job_in_key(
+  beat: Beat,
+  note: Note,
+  next_beat: Beat,
+  next: Pitch?,
+  key: Int,
+  next_key: Int,
+) -> Bool {
   match note.job {
-    :bass_note => is_written_bass(beat.chord, note.pitch)
+    :bass_note => is_written_bass(beat.chord, note.pitch - key)
     :chord_note(degree) => (degree is :root or beat.chord.tones.has(degree))
-      and is_degree(note.pitch, beat.chord.root, degree)
-    :scale_step(degree) => is_degree(note.pitch, beat.chord.root, degree)
+      and is_degree(note.pitch - key, beat.chord.root, degree)
+    :scale_step(degree) => is_degree(note.pitch - key, beat.chord.root, degree)
       and scale.suits(beat.chord, degree)
       and next is some(to)
       and 1 <= (to - note.pitch).abs() <= 2
     :approach(target) => next == some(target)
       and (target - note.pitch).abs() == 1
-      and belongs_to(next_beat.chord, target)
+      and belongs_to(next_beat.chord, target - next_key)
   }
 }
 
@@ -91,31 +104,39 @@ pub fn job_of(here: Context, pitch: Pitch, next_beat: Beat, next: Pitch?) -> Job
   :scale_step(try step)
 }
 
+// A pitch of the following chorus, which is `step` half steps above this one.
+pub data Echo { pitch: Pitch, step: Move }
+
+// Whether the following chorus would repeat that pitch, as it is or moved by the step.
+pub fn Echo.repeats(self, pitch: Pitch) -> Bool { @pitch == pitch or @pitch == pitch + @step }
+
 // Each bar has to part from the same bar in the `following` chorus on its second beat, if not
 // before. A bar of one beat does so on that one.
-pub fn pitch_to_avoid(beat: Beat, following: [Note], at: Int) -> Pitch? {
-  if beat.number == min(2, beat.meter) { following.get(at)?.pitch } else { none }
+pub fn echo_to_avoid(beat: Beat, following: [Note], step: Move, at: Int) -> Echo? {
+  if beat.number != min(2, beat.meter) { return none }
+  Echo { pitch: (try following.get(at)).pitch, step }
 }
 
-// Lists every note that the beat allows on the way to `next`, apart from the pitch to `avoid`.
-pub fn options(here: Context, next_beat: Beat, next: Pitch?, avoid: Pitch?) -> List<Note> {
+// Lists every note that the beat allows on the way to `next`, apart from those to `avoid`.
+pub fn options(here: Context, next_beat: Beat, next: Pitch?, avoid: Echo?) -> List<Note> {
   claim every note in result {
     begins_well(here.beat, note.pitch)
       and does_its_job(here.beat, note, next_beat, next)
       and keeps_to_scale(here, note.job)
-      and avoid != some(note.pitch)
+      and not (avoid is some(echo) and echo.repeats(note.pitch))
   }
 
-  // The line is never cornered, since the range has two of the chord's bottom note.
+  // The line is never cornered, since the range has two of the chord's bottom note, and a step
+  // is less than an octave.
   claim result.size > 0
 
   spec low = pitch.lowest + (here.beat.chord.bottom().class() - pitch.lowest).floor_mod(12)
-  spec safe = if avoid == some(Pitch(low)) { low + 12 } else { low }
+  spec safe = if avoid is some(echo) and echo.repeats(Pitch(low)) { low + 12 } else { low }
   var notes = List<Note>()
   for candidate in pitch.lowest..pitch.highest + 1 {
     invariant candidate <= safe or notes.size > 0
 
-    if avoid == some(Pitch(candidate)) { continue }
+    if avoid is some(echo) and echo.repeats(candidate) { continue }
     if job_of(here, candidate, next_beat, next) is some(job) {
       notes.push(Note { pitch: candidate, job })
     }

@@ -1,4 +1,5 @@
 // Generated charts, whose notes are known without the help of the code that's being tested.
+import ./key { Keys, Move }
 
 // Each chord's notes are written out by hand, in half steps above its root.
 pub table Quality | suffix: Str | notes: List<Int> {
@@ -57,4 +58,25 @@ pub fn chart_text(bars: SampleChart) -> Text {
   bars
     .map(bar => "{bar.sum(change => change.beats)}/4 {bar.map(change => change.text()).join(" ")}")
     .join(" | ")
+}
+
+// Keys that change within a few choruses.
+pub data SampleKeys { transpose: Move, step: Move, choruses_per_key: Few }
+
+pub fn SampleKeys.keys(self) -> Keys {
+  Keys { transpose: @transpose, step: @step, choruses_per_key: @choruses_per_key }
+}
+
+// How far the tune has moved by that chorus, counted a chorus at a time.
+pub fn distance(keys: Keys, chorus: Int) -> Int {
+  var half_steps = Int(keys.transpose), played = 0
+  for _ in 0..chorus {
+    played += 1
+    if played == keys.choruses_per_key {
+      half_steps += keys.step
+      played = 0
+    }
+  }
+
+  half_steps
 }

@@ -4,6 +4,7 @@
 import ./chord { Chord }
 import ./form { Beat }
 import ./pitch { Degree, Name, PitchClass }
+import ./transpose { Interval }
 
 // How many whole bars in a row a chord has to fill, to have the scale that it would have alone.
 const long_chord_bars = 4
@@ -25,6 +26,12 @@ pub spec fn suits(chord: Chord, step: Degree) -> Bool {
 
 pub fn Context.step_of(self, class: PitchClass) -> Degree? {
   @steps.first_where(step => @beat.chord.root.class_above(step) == class)
+}
+
+// The scale keeps its degrees. It isn't chosen again, since that choice goes by how the chords are
+// spelled, and some keys can't be spelled as the chart was.
+pub fn Context.moved(self, interval: Interval) -> Context {
+  Context { beat: interval.move(@beat), steps: @steps }
 }
 
 pub fn contexts(beats: [Beat]) -> List<Context> {

@@ -2,9 +2,10 @@
 // Nothing here can break a rule, so these numbers are free to be tuned.
 import random { Rng }
 import ./contour { Aim }
-import ./form { Beat }
+import ./key { Keys }
 import ./note { Job, Note }
 import ./pitch { Pitch, class_of }
+import ./scale { Context }
 
 // How much the listener needs to hear the root on a beat.
 pub table Weight | third: F64 | fifth: F64 | other: F64 {
@@ -34,21 +35,32 @@ pub data Wish {
   whims: [F64; 12],  // a cost for each pitch class, from chance and from what other choruses play
 }
 
-// `later` has the choruses after this one, which are planned already.
-pub fn wishes(beats: [Beat], aims: [Aim], later: [List<Note>], edit rng: Rng) -> List<Wish> {
+// `later` has the choruses after the one at `index`, which are planned already.
+pub fn wishes(
+  contexts: [Context],
+  aims: [Aim],
+  keys: Keys,
+  index: Size,
+  later: [List<Note>],
+  edit rng: Rng,
+) -> List<Wish> {
+  // A chorus in another key is copied by playing its degrees, so its notes are moved to this key.
+  shifts =
+    List.filled_by(memory, distance => keys.sounding(index) - keys.sounding(index + 1 + distance))
   var all = List<Wish>(), mood = Mood.stepwise
-  for at, beat in beats {
+  for at, here in contexts {
+    beat = here.beat
     if beat.number == 1 { mood = Mood.all[rng.below(Mood.all.size)] }
     var whims = [0.0; 12]
     for edit whim in whims { whim = 0.7 * rng.float() }
     for distance, chorus in later.first_items(memory) {
-      whims[class_of(chorus[at].pitch)] += 3.0 / F64(distance + 3)
+      whims[(chorus[at].pitch + shifts[distance]).floor_mod(12)] += 3.0 / F64(distance + 3)
     }
 
     all.push(Wish {
-      weight: weight(beats, at, is_last_chorus: later.is_empty()),
+      weight: weight(contexts, at, is_last_chorus: later.is_empty()),
       is_strong: beat.number % 2 == 1 and beat.number < beat.meter,
-      leads_to_chord: beats[(at + 1) % beats.size].starts_chord,
+      leads_to_chord: contexts[(at + 1) % contexts.size].beat.starts_chord,
       aim: aims[at],
       mood,
       whims,
@@ -58,10 +70,11 @@ pub fn wishes(beats: [Beat], aims: [Aim], later: [List<Note>], edit rng: Rng) ->
   all
 }
 
-fn weight(beats: [Beat], at: Size, is_last_chorus: Bool) -> Weight {
-  if at == 0 or (is_last_chorus and at + 1 == beats.size) { return :top_or_end }
-  if beats[at].chord.symbol != beats[at - 1].chord.symbol { return :new_chord }
-  if beats[at].starts_chord { :held_chord } else { :passing }
+fn weight(contexts: [Context], at: Size, is_last_chorus: Bool) -> Weight {
+  if at == 0 or (is_last_chorus and at + 1 == contexts.size) { return :top_or_end }
+  beat = contexts[at].beat
+  if beat.chord.symbol != contexts[at - 1].beat.chord.symbol { return :new_chord }
+  if beat.starts_chord { :held_chord } else { :passing }
 }
 
 pub fn Wish.note_cost(self, note: Note) -> F64 {

@@ -15,6 +15,8 @@ const furthest_fifths = 27
 pub fn interval(beats: [Beat], half_steps: PitchClass) -> Interval {
   claim result.half_steps == half_steps
 
+  if half_steps == 0 { return Interval { half_steps, fifths: 0 } }
+
   // The flattest spelling comes first, and so wins a tie.
   fifths = List
       .filled_by(2 * furthest_fifths + 1, at => at - furthest_fifths)
@@ -38,8 +40,21 @@ fn Interval.move_name(self, name: Name) -> Name {
   )
 }
 
+// Whether it's the same beat and the same kind of chord, with its root and bass that much higher.
+pub spec fn is_moved(typed: Beat, moved: Beat, half_steps: Int) -> Bool {
+  (from, to) = (typed.chord, moved.chord)
+  moved == Beat { ..typed, chord: to }
+    and to.tones == from.tones
+    and to.colors == from.colors
+    and (to.bass is none) == (from.bass is none)
+    and to.root.class() == (from.root.class() + half_steps) % 12
+    and to.bottom().class() == (from.bottom().class() + half_steps) % 12
+}
+
 // At no distance, the chord stays as it was typed, even if it's a Cb.
 pub fn Interval.move(self, beat: Beat) -> Beat {
+  claim is_moved(beat, result, @half_steps)
+
   if @half_steps == 0 { return beat }
   chord = beat.chord
   moved = chord.renamed(@move_name(chord.root), chord.bass.map(bass => @move_name(bass)))

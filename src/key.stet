@@ -1,0 +1,19 @@
+// Which key each chorus is in. A key is a number of half steps above the chart as it was typed.
+import ./pitch { PitchClass }
+
+// In half steps, and upward if positive.
+pub type Move = Int where -11 <= it <= 11
+
+pub type ChorusesPerKey = Int where it >= 1
+
+pub data Keys { transpose: Move = 0, step: Move = 0, choruses_per_key: ChorusesPerKey = 1 }
+
+// The key of that chorus, counted from 0.
+pub fn Keys.sounding(self, chorus: Size) -> PitchClass {
+  (@transpose + @step * (chorus / @choruses_per_key)).floor_mod(12)
+}
+
+// How far the tune moves from that chorus to the next.
+pub fn Keys.step_after(self, chorus: Size) -> Move {
+  if (chorus + 1) % @choruses_per_key == 0 { @step } else { 0 }
+}
