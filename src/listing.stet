@@ -1,8 +1,10 @@
 // Writes the line out, a beat to a row, with a sideways plot of its pitch and each note's job.
 import ./form { Beat }
+import ./key { Keys }
 import ./line
 import ./note { Note }
-import ./pitch { Name, Pitch, class_of }
+import ./pitch { Name, Pitch, PitchClass, class_of }
+import ./transpose
 
 data Played { beat: read Beat, note: Note }
 
@@ -74,22 +76,39 @@ pub fn heading(beats: [Beat], chorus_count: Int, tempo: Int, seed: Int) -> Text 
   "{chorus_count.with_noun("chorus", "choruses")} of {bars} at tempo {tempo}, with seed {seed}\n"
 }
 
-// Lists one chorus. Bars have the numbers of their places in the written chart.
-pub fn chorus_text(beats: [Beat], choruses: [List<Note>], index: Size) -> Text {
+// How far a chorus is from the typed chart, by the shorter way.
+fn distance_text(key: PitchClass) -> Text {
+  if key == 0 { return "" }
+  (way, half_steps) = if key <= 6 { ("up", Int(key)) } else { ("down", 12 - key) }
+  ", {way} {half_steps.with_noun("half step", "half steps")}"
+}
+
+// Lists one chorus, in its key. Bars have the numbers of their places in the written chart.
+pub fn chorus_text(
+  typed: [Beat],
+  choruses: [List<Note>],
+  index: Size,
+  keys: Keys = Keys {},
+) -> Text {
+  interval = transpose.interval(typed, keys.sounding(index))
+  beats = typed.map(beat => interval.move(beat))
+  next_top = transpose.interval(typed, keys.sounding(index + 1)).move(typed[0])
+
   var layout = Layout { bar_width: "bar".size, chord_width: "chord".size }
   for beat in beats {
     layout.bar_width = max(layout.bar_width, "{beat.bar}".size)
     layout.chord_width = max(layout.chord_width, beat.chord.symbol.char_count())
   }
 
-  var text = "\nChorus {index + 1} of {choruses.size}\n"
+  var text = "\nChorus {index + 1} of {choruses.size}{distance_text(interval.half_steps)}\n"
   text.add(layout.row("bar", "beat", "chord", "note", "E1          E2          E3  ", "job"))
 
   notes = choruses[index] + line.chorus_after(choruses, index).first_items(1)
   for at, beat in beats {
     if at > 0 and jump(beats[at - 1], beat) is some(where_to) { text.add("    ({where_to})\n") }
     played = Played { beat, note: notes[at] }
-    next = notes.get(at + 1).map(note => Played { beat: beats[(at + 1) % beats.size], note })
+    next_beat = beats.get(at + 1) else next_top
+    next = notes.get(at + 1).map(note => Played { beat: next_beat, note })
     bar = if beat.number == 1 { "{beat.bar}" } else { "" }
     symbol = if beat.starts_chord { beat.chord.symbol } else { "" }
     text.add(

@@ -1,7 +1,7 @@
 import ./chart
 import ./form
 import ./note { Job }
-import ./samples { Change, Few, SampleChart }
+import ./samples { Change, Few, SampleChart, SampleKeys }
 
 fn sample(pitch: Pitch, job: Job) -> Note { Note { pitch, job } }
 
@@ -47,6 +47,27 @@ test "a repeat of one bar is announced too" {
     .contains("(repeat from bar 1)")
 }
 
+test "a moved chorus is headed by its distance from the typed chart, from down 5 to up 6" {
+  beats = form.beats(chart.parse("1/4 C"))
+  keys = Keys { step: 5 }
+  choruses = line.plan(beats, 13, 1, keys)
+  expect List.filled_by(13, index => copy chorus_text(beats, choruses, index, keys).lines()[1]) == [
+    "Chorus 1 of 13",
+    "Chorus 2 of 13, up 5 half steps",
+    "Chorus 3 of 13, down 2 half steps",
+    "Chorus 4 of 13, up 3 half steps",
+    "Chorus 5 of 13, down 4 half steps",
+    "Chorus 6 of 13, up 1 half step",
+    "Chorus 7 of 13, up 6 half steps",
+    "Chorus 8 of 13, down 1 half step",
+    "Chorus 9 of 13, up 4 half steps",
+    "Chorus 10 of 13, down 3 half steps",
+    "Chorus 11 of 13, up 2 half steps",
+    "Chorus 12 of 13, down 5 half steps",
+    "Chorus 13 of 13",
+  ]
+}
+
 data Row { bar: Text, beat: Text, chord: Text, note: Text, plot: Text, job: Text }
 
 // Cuts a chorus's rows into columns, by the headings above them.
@@ -65,14 +86,31 @@ fn rows_in(text: Str) -> List<Row> {
   })
 }
 
-// A beat as the chart's writer knows it.
+// A beat as the chart's writer knows it, once she has moved it to its chorus's key.
 data Place { bar: Int, beat: Int, change: Change, is_start: Bool }
 
-fn places_in(bars: SampleChart) -> List<Place> {
+// Finds the spelling that the listing chose, once it has checked that it's the right note.
+fn moved_note(typed: samples.Key, half_steps: Int, listed: Str) -> samples.Key {
+  name = samples.key_named(listed)
+  expect (name.class() - typed.class() - half_steps) % 12 == 0
+  if half_steps % 12 == 0 { typed } else { name }
+}
+
+fn moved_change(typed: Change, half_steps: Int, listed: Str) -> Change {
+  Change {
+    ..typed,
+    root: moved_note(typed.root, half_steps, listed),
+    bass: typed.bass.map(bass => moved_note(bass, half_steps, listed.cut('/').1 else "")),
+  }
+}
+
+// `rows` are those of one pass through the bars.
+fn places_in(bars: SampleChart, half_steps: Int, rows: [Row]) -> List<Place> {
   var places = List<Place>()
   for index, bar in bars {
     var beat = 0
-    for change in bar {
+    for typed in bar {
+      change = moved_change(typed, half_steps, rows[places.size].chord)
       for held in 0..change.beats {
         beat += 1
         places.push(Place { bar: index + 1, beat, change, is_start: held == 0 })
@@ -109,15 +147,22 @@ test "on any chart, each row has the planned note, and tells the truth about it 
   is_repeated: Bool,
   chorus_count: Few,
   seed: Int,
+  some_keys: SampleKeys,
 ) {
+  keys = each(Keys {}, some_keys.keys())
   beats = form.beats(chart.parse(samples.chart_text(bars) + if is_repeated { " :|" } else { "" }))
-  choruses = line.plan(beats, chorus_count, seed)
+  choruses = line.plan(beats, chorus_count, seed, keys)
   notes = choruses.flat_map(chorus => chorus)
   rows = List
-    .filled_by(chorus_count, index => chorus_text(beats, choruses, index))
+    .filled_by(chorus_count, index => chorus_text(beats, choruses, index, keys))
     .flat_map(text => rows_in(text))
-  places = List.filled(chorus_count * if is_repeated { 2 } else { 1 }, places_in(bars))
-    .flat_map(pass => pass)
+  var places = List<Place>()
+  for chorus in 0..chorus_count {
+    for _ in 0..if is_repeated { 2 } else { 1 } {
+      places.append(places_in(bars, samples.distance(keys, chorus), rows[places.size..]))
+    }
+  }
+
   expect rows.size == places.size
 
   roles = List.filled_by(rows.size, at => checked_role(places[at], rows[at], notes[at].job))

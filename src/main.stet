@@ -4,6 +4,7 @@ import io
 import system
 import ./chart
 import ./form { Count }
+import ./key { ChorusesPerKey, Keys, Move }
 import ./line
 import ./listing
 import ./track { Tempo }
@@ -11,19 +12,25 @@ import ./wav
 
 // Walks a bass line under a chord chart, saves it as a WAV file, and explains each note.
 data Options {
-  chart: cli.FileOrDash?,  // the chord chart, or else standard input
-  out: cli.File?,          // where to save the track, or else practice.wav
-  tempo: Tempo = 120,      // beats a minute
-  choruses: Count = 3,     // how many trips through the tune
-  seed: Int = 1,           // another number gives another line
-}
+  chart: cli.FileOrDash?,             // the chord chart, or else standard input
+  out: cli.File?,                     // where to save the track, or else practice.wav
+  tempo: Tempo = 120,                 // beats a minute
+  choruses: Count = 3,                // how many trips through the tune
+  seed: Int = 1,                      // another number gives another line
+  transpose: Move = 0,                // move the whole tune N half steps, upward if positive
+  step: Move?,                        // move it N more after each chorus
+  choruses_per_key: ChorusesPerKey?,  // take that step only after every K choruses
+} where choruses_per_key is none or step is not none, "--every needs --step"
 
 Options is cli.Cli {
   chart as "CHART",
   out as "-o --out FILE",
   tempo as "-t --tempo BPM",
   choruses as "-c --choruses N",
-  seed as "-s --seed N"
+  seed as "-s --seed N",
+  transpose as "--transpose N",
+  step as "--step N",
+  choruses_per_key as "--every K"
 }
 
 type Failure { exit_code: u8, message: Text }
@@ -65,11 +72,14 @@ fn chorus_beats(sections: [form.Section], choruses: Count, tempo: Tempo) -> List
 }
 
 fn run(options: Options) {
-  // The line is planned for the chart's own beats, with the choruses and the seed that were asked
-  // for.
-  claim before line.plan(planned_beats, chorus_count, seed, _) {
+  // The line is planned for the chart's own beats, with the choruses, the seed and the keys that
+  // were asked for.
+  claim before line.plan(planned_beats, chorus_count, seed, planned_keys) {
     chorus_count == options.choruses
       and seed == options.seed
+      and planned_keys.transpose == options.transpose
+      and planned_keys.step == (options.step else 0)
+      and planned_keys.choruses_per_key == (options.choruses_per_key else 1)
       and any read_chart(_) returned chart_read { planned_beats == form.beats(chart_read) }
   }
 
@@ -81,9 +91,9 @@ fn run(options: Options) {
     }
   }
 
-  claim before listing.chorus_text(listed_beats, listed, _) {
-    any line.plan(planned_beats, _, _, _) returned planned {
-      listed_beats == planned_beats and listed == planned
+  claim before listing.chorus_text(listed_beats, listed, _, listed_keys) {
+    any line.plan(planned_beats, _, _, planned_keys) returned planned {
+      listed_beats == planned_beats and listed == planned and listed_keys == planned_keys
     }
   }
 
@@ -94,7 +104,13 @@ fn run(options: Options) {
   beats = chorus_beats(sections, options.choruses, options.tempo) else fail bad_input(
     "the track would be over 13 and a half hours, which is too long for a WAV file"
   )
-  choruses = line.plan(beats, options.choruses, options.seed)
+  keys = Keys {
+    transpose: options.transpose,
+    step: options.step else 0,
+    choruses_per_key: options.choruses_per_key else 1,
+  }
+
+  choruses = line.plan(beats, options.choruses, options.seed, keys)
 
   // The track comes first, so that it's saved even if nobody reads the listing to its end.
   notes = choruses.flat_map(chorus => chorus)
@@ -109,7 +125,7 @@ fn run(options: Options) {
 
   io.with_stdout(add => {
     add(listing.heading(beats, options.choruses, options.tempo, options.seed))
-    for index in 0..choruses.size { add(listing.chorus_text(beats, choruses, index)) }
+    for index in 0..choruses.size { add(listing.chorus_text(beats, choruses, index, keys)) }
   }) catch e {
     fail lost_output("the listing is incomplete: {e}")
   }

@@ -193,6 +193,101 @@ test "other symbols from fake books are played, and listed as they were typed" w
   })
 }
 
+test "a moved tune is listed in the spelling with the fewest signs" with scenarios {
+  with_tool(() => {
+    input = "Bm7b5 | E7b9 | Am6 E7/G# | Am6\n"
+    expect run_command("-c 1 --transpose 9", input).stdout == """
+      1 chorus of 4 bars at tempo 120, with seed 1
+
+      Chorus 1 of 1, down 3 half steps
+      bar beat  chord   note  E1          E2          E3    job
+        1    1  G#m7b5  G#2   .           .   o       .     root of G#m7b5
+             2          F#2   .           . o         .     flat 7th of G#m7b5
+             3          E2    .           o           .     scale step (flat 6th) down to D2
+             4          D2    .         o .           .     flat 5th of G#m7b5, stepping down to C#2, the root of C#7b9
+        2    1  C#7b9   C#2   .        o  .           .     root of C#7b9
+             2          B1    .      o    .           .     flat 7th of C#7b9
+             3          A1    .    o      .           .     scale step (flat 6th) down to G#1
+             4          G#1   .   o       .           .     5th of C#7b9, stepping down to F#1, the root of F#m6
+        3    1  F#m6    F#1   . o         .           .     root of F#m6
+             2          E1    o           .           .     half-step approach up to F1, the written bass of C#7/F
+             3  C#7/F   F1    .o          .           .     written bass of C#7/F
+             4          G1    .  o        .           .     half-step approach down to F#1, the root of F#m6
+        4    1  F#m6    F#1   . o         .           .     root of F#m6
+             2          A1    .    o      .           .     minor 3rd of F#m6
+             3          C#2   .        o  .           .     5th of F#m6
+             4          F#2   .           . o         .     root of F#m6, left to ring
+
+      """
+  })
+}
+
+test "a moved tune keeps the scales that it has as typed" with scenarios {
+  with_tool(() => {
+    input = "C | G/B | Am7 | F\n"
+    expect run_command("-c 1 -s 3 --transpose -6", input).stdout == """
+      1 chorus of 4 bars at tempo 120, with seed 3
+
+      Chorus 1 of 1, up 6 half steps
+      bar beat  chord  note  E1          E2          E3    job
+        1    1  Gb     Gb2   .           . o         .     root of Gb
+             2         F2    .           .o          .     scale step (major 7th) down to Eb2
+             3         Eb2   .          o.           .     scale step (6th) up to E2
+             4         E2    .           o           .     half-step approach up to F2, the written bass of Db/F
+        2    1  Db/F   F2    .           .o          .     written bass of Db/F
+             2         Db2   .        o  .           .     root of Db/F
+             3         Ab1   .   o       .           .     5th of Db/F
+             4         F1    .o          .           .     written bass of Db/F, stepping up to Gb1, the minor 3rd of Ebm7
+        3    1  Ebm7   Gb1   . o         .           .     minor 3rd of Ebm7
+             2         Ab1   .   o       .           .     scale step (4th) up to Bb1
+             3         Bb1   .     o     .           .     5th of Ebm7
+             4         C2    .       o   .           .     half-step approach down to B1, the root of B
+        4    1  B      B1    .      o    .           .     root of B
+             2         C#2   .        o  .           .     scale step (2nd) up to D#2
+             3         D#2   .          o.           .     3rd of B
+             4         B1    .      o    .           .     root of B, left to ring
+
+      """
+  })
+}
+
+test "a step goes through the keys, as often as it's asked to" with scenarios {
+  with_tool(() => {
+    listed = run_command("-c 5 -t 1000 --transpose 2 --step -1 --every 2", input: "Dm7 G7").stdout
+    expect chords_in(listed) == "Em7 A7 Em7 A7 Ebm7 Ab7 Ebm7 Ab7 Dm7 G7"
+    expect chords_in(run_command("-c 12 -t 1000 --step 5", input: "1/4 C").stdout)
+      == "C F Bb Eb Ab Db Gb B E A D G"
+  })
+}
+
+test "options that move nothing change nothing" with scenarios {
+  with_tool(() => {
+    usual = run_command("tune -t 1000")
+    track = read_file_bytes("practice.wav")
+    options = each("--transpose 0", "--step 0 --every 2", "--step 5 --every 9000000000")
+    expect run_command("tune -t 1000 {options}") == usual
+    expect read_file_bytes("practice.wav") == track
+  })
+}
+
+test "a bad key is refused by its option's name, and nothing is saved" with scenarios {
+  with_tool(() => {
+    (options, name) = each(
+      ("--transpose 12", "--transpose"),
+      ("--transpose -12", "--transpose"),
+      ("--transpose up", "--transpose"),
+      ("--step 12", "--step"),
+      ("--step -12", "--step"),
+      ("--step 1 --every 0", "--every"),
+      ("--every 2", "--every needs --step"),
+      ("--every 1", "--every needs --step"),
+    )
+    result = run_command(options, input: "C | F\n")
+    expect result.exit_code == 2 and result.stdout == "" and result.stderr.contains(name)
+    expect read_file_bytes("practice.wav") is none
+  })
+}
+
 test "a reader that goes away ends the tool with 141" with scenarios {
   with_tool(() => {
     process = start_command("tune")
@@ -203,8 +298,12 @@ test "a reader that goes away ends the tool with 141" with scenarios {
 
 test "the track plays the notes that the listing names" with scenarios {
   with_tool(() => {
+    keys = each("", "--transpose 3 --step -4")
     rows = beat_rows(
-      run_command("-c 2 -t 105 -o take.wav", input: "Abm7 Db7/Cb | 3/4 F#dim7 | B7alt").stdout
+      run_command(
+        "-c 2 -t 105 -o take.wav {keys}",
+        input: "Abm7 Db7/Cb | 3/4 F#dim7 | B7alt",
+      ).stdout
     )
     sound = ear.samples(read_file_bytes("take.wav") else panic("the track is saved"))
     expect rows.size == 20 and sound.size == (4 + 20) * 25_200 + 88_200

@@ -42,6 +42,13 @@ pub fn Key.text(self) -> Text { "{@letter.name.upper_ascii()}{@sign.text}" }
 
 pub fn Key.class(self) -> Int { pitch_named("{@text()}0") % 12 }
 
+// The note that a symbol begins with.
+pub fn key_named(symbol: Str) -> Key {
+  letter = Letter.from_name(symbol[..1].lower_ascii()) else panic("a symbol begins with a letter")
+  sign = Sign.all.last_where(sign => symbol[1..].starts_with(sign.text)) else :natural
+  Key { letter, sign }
+}
+
 pub type Few = Int where 1 <= it <= 3
 pub data Change { root: Key, quality: Quality, bass: Key?, beats: Few }
 pub type SampleBar = List<Change> where 1 <= it.size <= 3
