@@ -6,12 +6,29 @@ pub type Move = Int where -11 <= it <= 11
 
 pub type ChorusesPerKey = Int where it >= 1
 
-pub data Keys { transpose: Move = 0, step: Move = 0, choruses_per_key: ChorusesPerKey = 1 }
+// Whose pitch a chart is written in. `written_c` is the note that a written C sounds as.
+pub table Horn | written_c: PitchClass {
+  concert      | 0
+  alto         | 3
+  baritone     | 3
+  tenor        | 10
+  soprano      | 10
+}
 
-// The key of that chorus, counted from 0.
-pub fn Keys.sounding(self, chorus: Size) -> PitchClass {
+pub data Keys {
+  horn: Horn = :concert,
+  transpose: Move = 0,
+  step: Move = 0,
+  choruses_per_key: ChorusesPerKey = 1,
+}
+
+// The key that the player reads in that chorus, counted from 0.
+pub fn Keys.written(self, chorus: Size) -> PitchClass {
   (@transpose + @step * (chorus / @choruses_per_key)).floor_mod(12)
 }
+
+// The key that the bass plays in.
+pub fn Keys.sounding(self, chorus: Size) -> PitchClass { (@written(chorus) + @horn.written_c) % 12 }
 
 // How far the tune moves from that chorus to the next.
 pub fn Keys.step_after(self, chorus: Size) -> Move {

@@ -6,3 +6,9 @@ test "the tune starts where it's transposed to, and steps after every so many ch
   expect Keys { transpose: 1, step: -1, choruses_per_key: 2 }.first_six() == [1, 1, 0, 0, 11, 11]
   expect Keys { step: 5, choruses_per_key: Int.max_value() }.first_six() == [0, 0, 0, 0, 0, 0]
 }
+
+test "a horn changes the key that sounds, and not the one that's read" {
+  (horn, sounds) = each((Horn.concert, 2), (:alto, 5), (:baritone, 5), (:tenor, 0), (:soprano, 0))
+  keys = Keys { horn, transpose: 2 }
+  expect keys.written(0) == 2 and keys.sounding(0) == sounds
+}

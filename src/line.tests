@@ -18,7 +18,8 @@ test "any chart gets a line that keeps the rules" (
   var at = 0
   for chorus in 0..chorus_count {
     for change in bars.flat_map(bar => bar) {
-      first = notes[at].pitch - samples.distance(keys, chorus) % 12
+      first =
+        notes[at].pitch - (samples.distance(keys, chorus) + samples.sounds_above(keys.horn)) % 12
       if change.bass is some(bass) {
         expect first % 12 == bass.class()
       } else {

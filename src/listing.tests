@@ -68,7 +68,7 @@ test "a moved chorus is headed by its distance from the typed chart, from down 5
   ]
 }
 
-data Row { bar: Text, beat: Text, chord: Text, note: Text, plot: Text, job: Text }
+data Row { bar: Text, beat: Text, chord: Text, note: Text, sounds: Text, plot: Text, job: Text }
 
 // Cuts a chorus's rows into columns, by the headings above them.
 fn rows_in(text: Str) -> List<Row> {
@@ -76,11 +76,13 @@ fn rows_in(text: Str) -> List<Row> {
   starts = ["beat", "chord", "note", "E1", "job"].map(
     title => lines[2].find_bytes(title) else panic("each column has a heading")
   )
+  sounds = lines[2].find_bytes("sounds") else starts[3]
   lines[3..].filter(row => not row.trim().starts_with("(")).map(row => Row {
     bar: row[..starts[0]].trim(),
     beat: row[starts[0]..starts[1]].trim(),
     chord: row[starts[1]..starts[2]].trim(),
-    note: row[starts[2]..starts[3]].trim(),
+    note: row[starts[2]..sounds].trim(),
+    sounds: row[sounds..starts[3]].trim(),
     plot: row[starts[3]..starts[4]],
     job: row[starts[4]..],
   })
@@ -121,13 +123,16 @@ fn places_in(bars: SampleChart, half_steps: Int, rows: [Row]) -> List<Place> {
   places
 }
 
+const flat_names = ["C", "Db", "D", "Eb", "E", "F", "Gb", "G", "Ab", "A", "Bb", "B"]
+const octaves = ascii_set("123")
+
 // Returns the words for the note's job, once it has checked that they're true of the row's note.
 fn checked_role(place: Place, row: Row, job: Job) -> Text {
   change = place.change
-  interval = (samples.pitch_named(row.note) - change.root.class()) % 12
+  interval = (samples.key_named(row.note).class() - change.root.class()).floor_mod(12)
   match job {
     :bass_note => {
-      expect change.bass?.text() == row.note[..row.note.size - 1]
+      expect change.bass?.text() == row.note.trim_chars(octaves)
       "written bass of {change.symbol()}"
     }
     :chord_note(degree) => {
@@ -171,7 +176,16 @@ test "on any chart, each row has the planned note, and tells the truth about it 
     expect row.bar == if place.beat == 1 { "{place.bar}" } else { "" }
     expect row.beat == "{place.beat}"
     expect row.chord == if place.is_start { place.change.symbol() } else { "" }
-    expect samples.pitch_named(row.note) == notes[at].pitch
+    if keys.horn is :concert {
+      expect samples.pitch_named(row.note) == notes[at].pitch and row.sounds == ""
+    } else {
+      written = samples.key_named(row.note)
+      expect row.note == written.text()
+      expect (written.class() + samples.sounds_above(keys.horn)) % 12 == notes[at].pitch % 12
+      expect samples.pitch_named(row.sounds) == notes[at].pitch
+      expect row.sounds.trim_chars(octaves) == flat_names[notes[at].pitch % 12]
+    }
+
     expect row.plot.count("o") == 1 and row.plot[notes[at].pitch - 28] == 'o'
     if at + 1 == rows.size {
       expect row.job == "{roles[at]}, left to ring"

@@ -4,7 +4,7 @@ import io
 import system
 import ./chart
 import ./form { Count }
-import ./key { ChorusesPerKey, Keys, Move }
+import ./key { ChorusesPerKey, Horn, Keys, Move }
 import ./line
 import ./listing
 import ./track { Tempo }
@@ -17,6 +17,7 @@ data Options {
   tempo: Tempo = 120,                 // beats a minute
   choruses: Count = 3,                // how many trips through the tune
   seed: Int = 1,                      // another number gives another line
+  horn: Horn = :concert,              // whose pitch the chart is written in
   transpose: Move = 0,                // move the whole tune N half steps, upward if positive
   step: Move?,                        // move it N more after each chorus
   choruses_per_key: ChorusesPerKey?,  // take that step only after every K choruses
@@ -28,6 +29,7 @@ Options is cli.Cli {
   tempo as "-t --tempo BPM",
   choruses as "-c --choruses N",
   seed as "-s --seed N",
+  horn as "--horn NAME",
   transpose as "--transpose N",
   step as "--step N",
   choruses_per_key as "--every K"
@@ -77,6 +79,7 @@ fn run(options: Options) {
   claim before line.plan(planned_beats, chorus_count, seed, planned_keys) {
     chorus_count == options.choruses
       and seed == options.seed
+      and planned_keys.horn == options.horn
       and planned_keys.transpose == options.transpose
       and planned_keys.step == (options.step else 0)
       and planned_keys.choruses_per_key == (options.choruses_per_key else 1)
@@ -105,6 +108,7 @@ fn run(options: Options) {
     "the track would be over 13 and a half hours, which is too long for a WAV file"
   )
   keys = Keys {
+    horn: options.horn,
     transpose: options.transpose,
     step: options.step else 0,
     choruses_per_key: options.choruses_per_key else 1,
@@ -124,7 +128,7 @@ fn run(options: Options) {
   }
 
   io.with_stdout(add => {
-    add(listing.heading(beats, options.choruses, options.tempo, options.seed))
+    add(listing.heading(beats, options.choruses, options.tempo, options.seed, options.horn))
     for index in 0..choruses.size { add(listing.chorus_text(beats, choruses, index, keys)) }
   }) catch e {
     fail lost_output("the listing is incomplete: {e}")

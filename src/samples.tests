@@ -1,5 +1,5 @@
 // Generated charts, whose notes are known without the help of the code that's being tested.
-import ./key { Keys, Move }
+import ./key { Horn, Keys, Move }
 
 // Each chord's notes are written out by hand, in half steps above its root.
 pub table Quality | suffix: Str | notes: List<Int> {
@@ -68,10 +68,10 @@ pub fn chart_text(bars: SampleChart) -> Text {
 }
 
 // Keys that change within a few choruses.
-pub data SampleKeys { transpose: Move, step: Move, choruses_per_key: Few }
+pub data SampleKeys { horn: Horn, transpose: Move, step: Move, choruses_per_key: Few }
 
 pub fn SampleKeys.keys(self) -> Keys {
-  Keys { transpose: @transpose, step: @step, choruses_per_key: @choruses_per_key }
+  Keys { horn: @horn, transpose: @transpose, step: @step, choruses_per_key: @choruses_per_key }
 }
 
 // How far the tune has moved by that chorus, counted a chorus at a time.
@@ -86,4 +86,15 @@ pub fn distance(keys: Keys, chorus: Int) -> Int {
   }
 
   half_steps
+}
+
+// How far above its written name a note sounds, ignoring octaves.
+pub fn sounds_above(horn: Horn) -> Int {
+  written_c = match horn {
+    :concert => "C"
+    :alto | :baritone => "Eb"
+    :tenor | :soprano => "Bb"
+  }
+
+  key_named(written_c).class()
 }
