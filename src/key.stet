@@ -1,4 +1,5 @@
 // Which key each chorus is in. A key is a number of half steps above the chart as it was typed.
+import ./form { Count }
 import ./pitch { PitchClass }
 
 // In half steps, and upward if positive.
@@ -33,4 +34,15 @@ pub fn Keys.sounding(self, chorus: Size) -> PitchClass { (@written(chorus) + @ho
 // How far the tune moves from that chorus to the next.
 pub fn Keys.step_after(self, chorus: Size) -> Move {
   if (chorus + 1) % @choruses_per_key == 0 { @step } else { 0 }
+}
+
+// The claims about the line take `written` and `step_after` on trust. This ties them to the
+// options.
+pub proof fn follows_the_options(keys: Keys, chorus: Count) {
+  claim (keys.written(0) - keys.transpose) % 12 == 0
+
+  // After every so many choruses the tune moves by the step, and otherwise it stays where it is.
+  spec step = if chorus % keys.choruses_per_key == 0 { Int(keys.step) } else { 0 }
+  claim keys.step_after(chorus - 1) == step
+  claim (keys.written(chorus) - keys.written(chorus - 1) - step) % 12 == 0
 }

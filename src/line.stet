@@ -5,7 +5,7 @@ import ./contour
 import ./form { Bar, Beat, Count, Section }
 import ./key { Keys, Move }
 import ./note { Note, begins_well, does_its_job, does_its_job_in_key, keeps_to_scale }
-import ./pitch { Pitch }
+import ./pitch { Pitch, PitchClass }
 import ./route
 import ./scale { Context }
 import ./taste { Wish }
@@ -35,8 +35,7 @@ spec fn is_played_well(
 
 // A bar's second beat, or its only one, is never the same note in two choruses running, nor that
 // note moved by the step between them.
-spec fn is_fresh(beats: [Beat], chorus: [Note], following: [Note], step: Int, at: Int) -> Bool {
-  beat = beats.get(at) else return false
+spec fn is_fresh(beat: Beat, chorus: [Note], following: [Note], step: Int, at: Int) -> Bool {
   is_fork = if beat.meter == 1 { beat.number == 1 } else { beat.number == 2 }
   not is_fork or (differs(chorus, following, 0, at) and differs(chorus, following, step, at))
 }
@@ -86,7 +85,7 @@ pub fn plan(
   // No bar takes the same route as it did one chorus earlier, even moved to the new key.
   claim every index, chorus in result {
     every at in 0..beats.size {
-      is_fresh(beats, chorus, chorus_after(result, index), keys.step_after(index), at)
+      is_fresh(beats[at], chorus, chorus_after(result, index), keys.step_after(index), at)
     }
   }
 
@@ -95,6 +94,17 @@ pub fn plan(
   aims = contour.draw(beats.size * chorus_count, edit rng)
   var choruses = List.filled(chorus_count, List<Note>())
   for index in reverse 0..chorus_count {
+    invariant every done in index..chorus_count {
+      is_planned_well(
+        beats,
+        choruses[done],
+        chorus_after(choruses, done),
+        keys.sounding(done),
+        keys.sounding(done + 1),
+        keys.step_after(done),
+      )
+    }
+
     interval = transpose.interval(beats, keys.sounding(index))
     contexts = typed.map(here => here.moved(interval))
     next_top = transpose.interval(beats, keys.sounding(index + 1)).move(beats[0])
@@ -108,9 +118,72 @@ pub fn plan(
     )
     choruses[index] =
       plan_chorus(contexts, next_top, wishes, chorus_after(choruses, index), keys.step_after(index))
+    proof keeps_typed_rules(
+      beats,
+      contexts,
+      next_top,
+      choruses[index],
+      chorus_after(choruses, index),
+      keys.sounding(index),
+      keys.sounding(index + 1),
+      keys.step_after(index),
+    )
   }
 
   choruses
+}
+
+spec fn is_planned_well(
+  beats: [Beat],
+  chorus: [Note],
+  following: [Note],
+  key: Int,
+  following_key: Int,
+  step: Int,
+) -> Bool {
+  every at in 0..beats.size {
+    is_played_well(beats, chorus, following, key, following_key, at)
+      and is_fresh(beats[at], chorus, following, step, at)
+  }
+}
+
+// A chorus that keeps the rules under the moved chords keeps them under the typed ones, in its key.
+proof fn keeps_typed_rules(
+  beats: [Beat],
+  contexts: [Context],
+  next_top: Beat,
+  chorus: [Note],
+  following: [Note],
+  key: PitchClass,
+  following_key: PitchClass,
+  step: Move,
+) {
+  require contexts.size == beats.size and chorus.size == beats.size
+  require every at, beat in beats { transpose.is_moved(beat, contexts[at].beat, key) }
+  require beats.size > 0 and transpose.is_moved(beats[0], next_top, following_key)
+  require every at in 0..beats.size { keeps_rules(contexts, next_top, chorus, following, step, at) }
+  claim is_planned_well(beats, chorus, following, key, following_key, step)
+
+  prove every at in 0..beats.size {
+    is_played_well(beats, chorus, following, key, following_key, at)
+      and is_fresh(beats[at], chorus, following, step, at)
+  } by {
+    prove keeps_rules(contexts, next_top, chorus, following, step, at)
+    note.moves_with_chord(
+      beats[at],
+      contexts[at].beat,
+      key,
+      chorus[at].pitch,
+      chorus[at].pitch - key,
+    )
+    if chorus[at].job is :approach(target) {
+      if at + 1 < beats.size {
+        note.moves_with_chord(beats[at + 1], contexts[at + 1].beat, key, target, target - key)
+      } else {
+        note.moves_with_chord(beats[0], next_top, following_key, target, target - following_key)
+      }
+    }
+  }
 }
 
 // The claims of `plan` trust each beat's number, meter and chord. This goes by the chart's bars.
@@ -142,7 +215,7 @@ proof fn plays_the_bar(bars: [Bar], place: Int, beats: [Beat], choruses: [List<N
     following = chorus_after(choruses, index)
     every at in 0..beats.size {
       is_played_well(beats, chorus, following, keys.sounding(index), keys.sounding(index + 1), at)
-        and is_fresh(beats, chorus, following, keys.step_after(index), at)
+        and is_fresh(beats[at], chorus, following, keys.step_after(index), at)
     }
   }
 
@@ -185,11 +258,75 @@ spec fn varies(bars: [Bar], place: Int, choruses: [List<Note>], keys: Keys) -> B
   }
 }
 
+// What the player reads, played on her horn, fits the bass. This goes by the chords that the
+// listing is made from, and knows nothing of the key that the line was planned in.
+pub proof fn fits_what_is_read(
+  beats: [Beat],
+  chorus_count: Count,
+  seed: Int,
+  keys: Keys,
+  index: Size,
+  at: Size,
+) {
+  require index < chorus_count and at < beats.size
+  claim if plan(beats, chorus_count, seed, keys) returns choruses
+      and transpose.interval(beats, keys.written(index)) returns interval
+      and interval.move(beats[at]) returns listed {
+    played = choruses[index][at]
+    written = played.pitch - keys.horn.written_c
+    begins_well(listed, written) and match played.job {
+      :bass_note => note.is_written_bass(listed.chord, written)
+      :chord_note(_) => note.belongs_to(listed.chord, written)
+      :scale_step(degree) =>
+        note.is_degree(written, listed.chord.root, degree) and scale.suits(listed.chord, degree)
+      :approach(_) => true  // It may be any note, and its target is judged on the next beat.
+    }
+  }
+
+  if plan(beats, chorus_count, seed, keys) returns choruses
+      and transpose.interval(beats, keys.written(index)) returns interval
+      and interval.move(beats[at]) returns listed {
+    prove is_played_well(
+      beats,
+      choruses[index],
+      chorus_after(choruses, index),
+      keys.sounding(index),
+      keys.sounding(index + 1),
+      at,
+    )
+    sounds = choruses[index][at].pitch
+    note.moves_with_chord(
+      beats[at],
+      listed,
+      keys.written(index),
+      sounds - keys.horn.written_c,
+      sounds - keys.sounding(index),
+    )
+  }
+}
+
 pub fn chorus_after(choruses: [List<Note>], index: Size) -> [Note] {
   // The claims above lean on this, and would say little if it were empty too soon.
   claim if choruses.get(index + 1) is some(next) { result == next } else { result.is_empty() }
 
   if index + 1 < choruses.size { choruses[index + 1][..] } else { [] }
+}
+
+spec fn keeps_rules(
+  contexts: [Context],
+  next_top: Beat,
+  chorus: [Note],
+  following: [Note],
+  step: Int,
+  at: Int,
+) -> Bool {
+  note = chorus.get(at) else return false
+  beat = contexts.get(at)?.beat else return false
+  next_beat = contexts.get(at + 1)?.beat else next_top
+  next = chorus.get(at + 1) else following.first()
+  begins_well(beat, note.pitch)
+    and does_its_job(beat, note, next_beat, next?.pitch)
+    and is_fresh(beat, chorus, following, step, at)
 }
 
 // `contexts` are in the key that sounds, and `next_top` is the following chorus's first beat, in
@@ -202,17 +339,11 @@ fn plan_chorus(
   step: Move,
 ) -> List<Note> {
   claim result.size == contexts.size
-  claim every at, here in contexts {
-    next = note_at(result, following, at + 1)
-    begins_well(here.beat, result[at].pitch)
-      and does_its_job(here.beat, result[at], beat_at(contexts, next_top, at + 1), next?.pitch)
-      and keeps_to_scale(here, result[at].job)
+  claim every at in 0..contexts.size {
+    keeps_rules(contexts, next_top, result, following, step, at)
   }
 
-  claim every at, here in contexts {
-    not (note.echo_to_avoid(here.beat, following, step, at) is some(echo)
-      and echo.repeats(result[at].pitch))
-  }
+  claim every at, here in contexts { keeps_to_scale(here, result[at].job) }
 
   // Each of these notes is replaced before it's read.
   var chorus = List.filled(contexts.size, Note { pitch: pitch.lowest, job: :bass_note })

@@ -2,8 +2,9 @@
 import ./chord { Chord }
 import ./form { Beat }
 import ./key { Move }
-import ./pitch { Degree, Name, Pitch, class_of }
+import ./pitch { Degree, Name, Pitch, PitchClass, class_of }
 import ./scale { Context }
+import ./transpose
 
 pub type Job =
   | bass_note  // the one that's written after a slash
@@ -61,6 +62,38 @@ pub spec fn does_its_job_in_key(
       and (target - note.pitch).abs() == 1
       and belongs_to(next_beat.chord, target - next_key)
   }
+}
+
+// A pitch is to a moved chord what the `lower` one, in any octave, is to the chord as typed.
+pub proof fn moves_with_chord(typed: Beat, moved: Beat, key: PitchClass, pitch: Int, lower: Int) {
+  require transpose.is_moved(typed, moved, key) and (pitch - lower - key) % 12 == 0
+  claim every degree: Degree {
+    is_degree(pitch, moved.chord.root, degree) == is_degree(lower, typed.chord.root, degree)
+  }
+
+  claim is_written_bass(moved.chord, pitch) == is_written_bass(typed.chord, lower)
+  claim belongs_to(moved.chord, pitch) == belongs_to(typed.chord, lower)
+  claim begins_well(moved, pitch) == begins_well(typed, lower)
+
+  prove every degree: Degree {
+    is_degree(pitch, moved.chord.root, degree) == is_degree(lower, typed.chord.root, degree)
+  } by {
+    moves_with_name(typed.chord.root, moved.chord.root, key, pitch, lower, degree)
+  }
+
+  moves_with_name(typed.chord.bottom(), moved.chord.bottom(), key, pitch, lower, :root)
+}
+
+proof fn moves_with_name(
+  from: Name,
+  to: Name,
+  key: PitchClass,
+  pitch: Int,
+  lower: Int,
+  degree: Degree,
+) {
+  require to.class() == (from.class() + key) % 12 and (pitch - lower - key) % 12 == 0
+  claim is_degree(pitch, to, degree) == is_degree(lower, from, degree)
 }
 
 // A scale step has to come from the scale that was chosen for its beat.
