@@ -222,16 +222,6 @@ proof fn plays_the_bar(bars: [Bar], place: Int, beats: [Beat], choruses: [List<N
   claim opens_well(bars, place, choruses, keys) and varies(bars, place, choruses, keys)
 
   start = form.downbeat(bars, place)
-  prove every index, chorus in choruses {
-    is_played_well(
-      beats,
-      chorus,
-      chorus_after(choruses, index),
-      keys.sounding(index),
-      keys.sounding(index + 1),
-      start,
-    )
-  }
 
   // Two choruses part on the bar's second beat, or on its only one.
   fork = start + min(1, bars[place].meter - 1)

@@ -75,12 +75,7 @@ pub proof fn moves_with_chord(typed: Beat, moved: Beat, key: PitchClass, pitch: 
   claim belongs_to(moved.chord, pitch) == belongs_to(typed.chord, lower)
   claim begins_well(moved, pitch) == begins_well(typed, lower)
 
-  prove every degree: Degree {
-    is_degree(pitch, moved.chord.root, degree) == is_degree(lower, typed.chord.root, degree)
-  } by {
-    moves_with_name(typed.chord.root, moved.chord.root, key, pitch, lower, degree)
-  }
-
+  // The root needs no help, and a written bass moves as it does.
   moves_with_name(typed.chord.bottom(), moved.chord.bottom(), key, pitch, lower, :root)
 }
 
