@@ -31,9 +31,48 @@ It exits with 1 for a mistake in the chart, and with 3 if it can't write its out
 for a bad option, an unreadable chart, a track that's too long, or a file of the track's name that
 isn't a WAV.
 
+## Horns and keys
+
+    --horn NAME    Whose pitch the chart is written in. It's concert (the default), alto or
+                   baritone, whose written C sounds as Eb, or tenor or soprano, whose
+                   written C sounds as Bb.
+    --transpose N  Moves the whole tune N half steps, upward if positive.
+    --step N       Moves it N more after each chorus.
+    --every K      Takes that step only after every K choruses. It needs --step.
+
+N is from -11 to 11, and K is 1 or more. They all combine. This takes a blues for alto round the
+cycle of fourths, through all twelve keys, with one count-in and no pause:
+
+    tmp/walkbass charts/alto-blues.txt --horn alto --step 5 --choruses 12
+
+    12 choruses of 12 bars at tempo 120, with seed 1, for alto
+
+    Chorus 1 of 12
+    bar beat  chord   note  sounds  E1          E2          E3    job
+      1    1  G7      G     Bb1     .     o     .           .     root of G7
+           2          A     C2      .       o   .           .     scale step (2nd) up to B
+           3          B     D2      .         o .           .     3rd of G7
+           4          Db    E2      .           o           .     half-step approach down to C, the root of C7
+    ...
+     12    1  Am7     E     G1      .  o        .           .     5th of Am7
+           2          Eb    Gb1     . o         .           .     half-step approach down to D, the root of D7
+           3  D7      D     F1      .o          .           .     root of D7
+           4          A     C2      .       o   .           .     5th of D7
+
+    Chorus 2 of 12, up 5 half steps
+    bar beat  chord   note  sounds  E1          E2          E3    job
+      1    1  C7      C     Eb2     .          o.           .     root of C7
+           2          G     Bb1     .     o     .           .     5th of C7
+           3          D#    Gb1     . o         .           .     half-step approach up to E, the 3rd of C7
+    ...
+
+You read it in G, C, F, Bb, Eb, Ab, Db, F#, B, E, A and D. The chords, notes and jobs are what you
+read on your horn, in each chorus's key. `sounds` and the plot show the bass's real pitch.
+
 ## Charts
 
-charts/ has three examples. Put spaces between the signs, and write chords in concert pitch.
+charts/ has four examples. Put spaces between the signs, and write chords in concert pitch, unless
+you name your horn.
 
     C | Dm7 G7         Two bars. Chords share a bar equally, and a line's end also ends a bar.
     C / / G7           A slash holds the chord, so C has three beats and G7 has one.
@@ -55,7 +94,8 @@ out.
 
 ## What's proved, and what's tested
 
-Proved, for any bars, repeats and endings once they've been read:
+Proved, for any bars, repeats and endings once they've been read, in every key and across each
+change of key:
 - **Bars.** Every bar has exactly its number of beats. Each chord lasts for its share of the bar,
   and starts on the first beat of that share. Every downbeat starts a chord, and the chord never
   changes without starting.
@@ -66,18 +106,23 @@ Proved, for any bars, repeats and endings once they've been read:
 - **Approaches.** Every approach note moves by a half step to its target on the next beat, even into
   the next chorus, and that target is a note of the chord there, or its written bass.
 - **Other jobs.** A note that's planned as a chord's root, 3rd or other degree is that note. A scale
-  step is in the scale that was chosen for its beat, and moves on by a half or whole step. It's
-  never the root or a tone of the chord, and never contradicts the chord as it was read, as a B
-  would under C7. It's never a major or minor third, as an E would be under C7sus4, unless the chord
-  as it was read names that note.
-- **Variety.** No bar has the same pitches as in the chorus before. They differ on its second beat,
-  or its only one, though perhaps only by an octave.
+  step is in the scale that was chosen for its beat of the typed chart, and moves on by a half or
+  whole step. It's never the root or a tone of the chord, and never contradicts the chord as it was
+  read, as a B would under C7. It's never a major or minor third, as an E would be under C7sus4,
+  unless the chord as it was read names that note.
+- **Variety.** No bar has the same pitches as in the chorus before, nor those pitches moved by the
+  step. They differ on its second beat, or its only one, though perhaps only by an octave.
+- **Keys.** The first chorus is moved by `--transpose`, and the tune moves by `--step` after every K
+  choruses, and at no other time. Every note but an approach fits its chord in your written key,
+  once that's moved by your horn's interval. Each horn's interval is only tested, and so is that
+  the listing prints those chords.
 - **Time.** The bass plucks each planned note once, in order, after one bar's count-in, and less
   than one sample from its true time. That proof stops at the mixer, and the samples in the file are
   only tested.
-- **Options.** One line is planned, from the chart that was read, with the seed and the number of
-  choruses that were given. The track and the listing are given that same line, and the track is
-  given the tempo. What they then write is only tested.
+- **Options.** One line is planned, from the chart that was read, with the seed, the number of
+  choruses, the horn and the keys that were given. The track and the listing are given that same
+  line, the track is given the tempo, and the listing's choruses the horn and the keys. What they
+  then write is only tested.
 
 The range, E1 to G3, is part of a pitch's type, so a note outside it can't exist. It's also proved
 that no text makes the reader's own code overflow, index out of range, or build a bar that its
@@ -98,11 +143,16 @@ Only tested:
 - That a chord of four or more whole bars has the scale that it would have alone. Generated charts
   are compared with a model, beat by beat.
 - Taste: the choice of scales, mostly stepwise motion, the mix of jobs, the long climbs and
-  descents, and how much choruses differ.
+  descents, how a chorus leads into a new key, and how much choruses differ, in one key or through
+  several.
+- How a moved chord is spelled. Generated charts are compared with a model in every key, and moved
+  symbols have to read back as their chords.
+- That a run in one key makes the same track as the chart retyped there, if that has the same
+  scales.
 - That another seed gives another line, and another tempo the same one.
-- The listing. On generated charts, each row's bar, beat, chord, note, plot, job and target are read
-  back and compared with the plan. The lines that announce a repeat or an ending have fixed
-  examples.
+- The listing. On generated charts, horns and keys, each row's bar, beat, chord, note, real pitch,
+  plot, job and target are read back and compared with the plan. The headings, and the lines that
+  announce a repeat or an ending, have fixed examples.
 - The sound. The tests listen to the WAV for each listed pitch on its beat, for tuning and for
   clipping, and for each click, cymbal, accent and hi-hat on its exact sample, in meters from 1/4 to
   5/4.

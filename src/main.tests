@@ -390,6 +390,18 @@ test "a step goes through the keys, as often as it's asked to" with scenarios {
   })
 }
 
+const alto_blues: Str = embed "../charts/alto-blues.txt"
+
+test "the README's blues for alto goes through all twelve keys" with scenarios {
+  with_tool(() => {
+    listed = run_command("--horn alto --step 5 --choruses 12 -t 1000", input: alto_blues).stdout
+    tops = beat_rows(listed).filter(row => row.starts_with("  1 ")).map(row => row.words().list())
+    expect tops.map(top => top[2]).join(" ") == "G7 C7 F7 Bb7 Eb7 Ab7 Db7 F#7 B7 E7 A7 D7"
+    expect tops.map(top => samples.key_named(top[4]).text()).join(" ")
+      == "Bb Eb Ab Db Gb B E A D G C F"
+  })
+}
+
 test "options that move nothing change nothing" with scenarios {
   with_tool(() => {
     usual = run_command("tune -t 1000")

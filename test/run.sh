@@ -74,6 +74,13 @@ expect_equal "$(grep -c '^ *[0-9]* *[1-4]  ' out)" 16000 notes
 expect_equal "$(wc -c < hour.wav)" $((44 + 2 * (16004 * 8820 + 88200))) bytes
 rm hour.wav
 
+# The same through the keys, which adds no pause and no count-in.
+expect_exit 0 "$PROGRAM" tune --tempo 300 --choruses 1000 --horn alto --step 5 -o hour.wav
+expect_text out 'Chorus 1000 of 1000, up 3 half steps'
+expect_equal "$(grep -c '^ *[0-9]* *[1-4]  ' out)" 16000 notes
+expect_equal "$(wc -c < hour.wav)" $((44 + 2 * (16004 * 8820 + 88200))) bytes
+rm hour.wav
+
 echo 'C | H7' > wrong
 expect_exit 1 "$PROGRAM" wrong
 expect_text err "line 1, column 5: 'H7' isn't a chord"
