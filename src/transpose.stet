@@ -1,7 +1,7 @@
 // Moves a chart to another key, and spells it there as a copyist would.
 import ./chord { Chord }
 import ./form { Beat }
-import ./pitch { Degree, Name, PitchClass }
+import ./pitch { Name, PitchClass }
 
 // A distance upward, with its spelling. Six half steps from C make an F# at 6 fifths, and a Gb at
 // -6.

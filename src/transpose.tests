@@ -1,7 +1,7 @@
 import ./chart
 import ./chord
 import ./form
-import ./pitch { Accidental, Letter }
+import ./pitch { Accidental, Degree, Letter }
 import ./samples { SampleChart }
 
 fn moved_beats(text: Str, half_steps: PitchClass) -> List<Beat> {
