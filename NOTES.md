@@ -1,10 +1,10 @@
 # Notes
 
 ## Open questions
-- When a moved chorus's spelling is chosen, do a slash bass and the 9th, 11th and 13th count among
-  "the chords' own notes"? For now they don't, as in rule 3.
-- After `--step 7`, may a bar be the one from the chorus before, moved down 5? For now it may, since
-  a change of octave is enough to vary a bar. It happens in up to 1 bar in 100 of the sample blues.
+- `--lowest` can leave a bar of slash chords just one way to be played. Should it repeat, or should a
+  chord leave its written bass? For now the bar repeats.
+- If that's true of the whole tune, as of `2/4 G/B Am/C` with `--lowest F2`, a second chorus would
+  break rule 6 or rule 13. For now the command refuses. Should it repeat the chorus instead?
 
 ## Rules that must always hold
 1. Every bar has exactly its number of beats, with one note on each.
@@ -20,6 +20,9 @@
 10. A scale step never contradicts the chord's symbol, nor adds a third that the symbol took away.
 11. Every chord sounds in its chorus's key: what I read, played on my horn, fits the bass.
 12. Every rule of the line holds in every key, and across each change of key.
+13. No track has a note below the lowest that I asked for.
+14. Without `--lowest`, or with `--lowest E1`, the listing and the track are the same as before there
+    was such an option, and come as quickly.
 
 ## Other rules
 - A slash chord always begins on its bass note. Other chords usually begin on the root, and
@@ -73,7 +76,9 @@
 - In every key, each chord's scale has the degrees that it has in the chart as typed. So the chords
   of the next key never settle a scale.
 - Where the key changes, no bar has the pitches that it had in the chorus before, nor those pitches
-  moved by the step. Counted in degrees, choruses differ about as much as they do in one key.
+  moved by the step, unless `--lowest` leaves it no choice. The step is exactly N, so after
+  `--step 7` a bar may be the earlier one down 5. Counted in degrees, choruses differ about as much
+  as they do in one key.
 - A run that stays in one key makes the same track as the chart retyped in the sounding key, where
   that has the same scales. Retyped means spelled as a concert listing of that key would be.
 - A chorus's heading gives its distance from the typed chart, from down 5 to up 6. At no distance,
@@ -81,9 +86,20 @@
 - In a moved chorus, all roots and basses move by one interval. It's the one that gives the chords'
   own notes the fewest sharps and flats, counted on every beat that's played, with a double as two.
   On a tie, it's the flatter. Then a root or bass that's Cb, Fb, E#, B#, a double or a triple takes
-  its simpler name, so Cb is B and E## is F#.
+  its simpler name, so Cb is B and E## is F#. A slash bass, a 9th, an 11th and a 13th aren't counted.
 - A moved root or bass is written with b or #, even if it was typed with ♭ or ♯.
 - The rest of a symbol stays as typed, in brackets if the command would misread it. So Bb#11/D up 2
   is C(#11)/E, and up 5 is Eb#11/G.
 - Notes are named under the chord as it's listed. A horn's names have no octave, and `sounds` names
   the black keys as flats.
+
+## Other rules, for the lowest note
+- The note is written as in a concert listing, so `c2`, `C02`, `C##2` and `D♭2` are refused.
+- The line's climbs and descents shrink to fit the range. With `--lowest C2`, the sample blues moves
+  by step, and meets new chords on their roots, nearly as often as it does without.
+- From `--lowest A1` up, some notes have only one octave left. A slash chord still begins on its bass
+  note, however far the leap. A bar still varies, on another beat if its second can't.
+- A bar may repeat, as it was or moved by the step, only if each of its beats starts a slash chord or
+  has a chord of fewer than three notes. Even then it takes another note or octave if it has one.
+- If a whole chorus would repeat the one before in that way, the command exits with 2, names
+  `--lowest` and saves nothing.
