@@ -6,6 +6,9 @@ pub const highest = 55  // G3, an octave up the G string
 // A note that the bass can play, as a MIDI number.
 pub type Pitch = Int where lowest <= it <= highest
 
+// The bottom of a line's range. Even from Ab2, there's one of each of the twelve notes.
+pub type Floor = Int where lowest <= it <= highest - 11
+
 // A note in any octave, in half steps above C.
 pub type PitchClass = Int where 0 <= it < 12
 
@@ -100,6 +103,17 @@ pub fn Name.text(self) -> Text { "{@letter.name.upper_ascii()}{@accidental.sign}
 // Adds the octave's number, as in Bb1. The number goes with the letter, so Cb2 sounds as B1.
 pub fn Name.text_at(self, pitch: Pitch) -> Text {
   "{@text()}{(pitch - @accidental.half_steps) / 12 - 1}"
+}
+
+// Reads a note as the listing would write it, such as Ab2.
+pub fn read_floor(text: Str) -> Floor? {
+  for pitch in lowest..=highest {
+    for letter in Letter.all {
+      if spelled_with(letter, class_of(pitch))?.text_at(pitch) == text { return Floor.of(pitch) }
+    }
+  }
+
+  none
 }
 
 test "degrees are spelled from the root's letter" {
