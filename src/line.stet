@@ -5,11 +5,12 @@ import ./contour
 import ./form { Bar, Beat, Count, Section }
 import ./key { Keys, Move }
 import ./note { Note, begins_well, does_its_job, does_its_job_in_key, keeps_to_scale }
-import ./pitch { Pitch, PitchClass }
+import ./pitch { Floor, Pitch, PitchClass }
 import ./route
 import ./scale { Context }
 import ./taste { Wish }
 import ./transpose
+import ./variety
 
 // A longer chorus is searched a stretch at a time, since the search keeps 6 KB for each beat.
 const stretch_size = 512
@@ -53,13 +54,14 @@ pub fn plan(
   chorus_count: Count,
   seed: Int,
   keys: Keys = Keys {},
+  floor: Floor = pitch.lowest,
 ) -> List<List<Note>> {
   // Every chorus has one note for each beat.
   claim result.size == chorus_count and every chorus in result { chorus.size == beats.size }
 
-  // The line stays between E1 and G3.
+  // The line stays between E1 and G3, and never goes below the floor.
   claim every chorus in result {
-    every note in chorus { 28 <= note.pitch <= 55 }
+    every note in chorus { 28 <= note.pitch <= 55 and note.pitch >= floor }
   }
 
   // Every chord begins well and every note does its job in its chorus's key, from one chorus into
@@ -116,8 +118,14 @@ pub fn plan(
       choruses[index + 1..],
       edit rng,
     )
-    choruses[index] =
-      plan_chorus(contexts, next_top, wishes, chorus_after(choruses, index), keys.step_after(index))
+    choruses[index] = plan_chorus(
+      contexts,
+      next_top,
+      wishes,
+      chorus_after(choruses, index),
+      keys.step_after(index),
+      floor,
+    )
     proof keeps_typed_rules(
       beats,
       contexts,
@@ -327,6 +335,7 @@ fn plan_chorus(
   wishes: [Wish],
   following: [Note],
   step: Move,
+  floor: Floor,
 ) -> List<Note> {
   claim result.size == contexts.size
   claim every at in 0..contexts.size {
@@ -335,20 +344,21 @@ fn plan_chorus(
 
   claim every at, here in contexts { keeps_to_scale(here, result[at].job) }
 
+  rooms = variety.rooms(contexts, floor, following, step)
+
   // Each of these notes is replaced before it's read.
   var chorus = List.filled(contexts.size, Note { pitch: pitch.lowest, job: :bass_note })
-  var routes = route.search(contexts, following, step, 0, [])
+  var routes = route.search(contexts, rooms, 0, [])
   for at in reverse 0..contexts.size {
     if at + 1 == contexts.size or (at + 1) % stretch_size == 0 {
       first = at - at % stretch_size
-      routes = route.search(contexts, following, step, first, wishes[first..at + 1])
+      routes = route.search(contexts, rooms, first, wishes[first..at + 1])
     }
 
     next_beat = beat_at(contexts, next_top, at + 1)
     next = note_at(chorus, following, at + 1)
     after_next = note_at(chorus, following, at + 2)
-    avoid = note.echo_to_avoid(contexts[at].beat, following, step, at)
-    options = note.options(contexts[at], next_beat, next?.pitch, avoid)
+    options = note.options(contexts[at], next_beat, next?.pitch, rooms[at])
     chorus[at] = options.min_by(option => routes.cost(at, option, next, after_next))
       else panic("every beat has an option")
   }

@@ -11,10 +11,13 @@ test "any chart gets a line that keeps the rules" (
   chorus_count: Few,
   seed: Int,
   some_keys: SampleKeys,
+  some_floor: Floor,
 ) {
   keys = each(Keys {}, some_keys.keys())
+  floor: Floor = each(28, some_floor)
   beats = form.beats(chart.parse(chart_text(bars)))
-  notes = plan(beats, chorus_count, seed, keys).flat_map(chorus => chorus)
+  notes = plan(beats, chorus_count, seed, keys, floor).flat_map(chorus => chorus)
+  expect notes.all(note => note.pitch >= floor)
   var at = 0
   for chorus in 0..chorus_count {
     for change in bars.flat_map(bar => bar) {
@@ -218,4 +221,60 @@ test "a chorus's last note leads into the new key, mostly by step" {
   choruses = plan(form.beats(chart.parse(blues)), 25, 1, Keys { step: each(1, 5, -2, 6) })
   moves = List.filled_by(24, at => (choruses[at + 1][0].pitch - choruses[at][47].pitch).abs())
   expect moves.count(move => move is 1 | 2) * 10 >= moves.size * 7 and moves.all(move => move <= 12)
+}
+
+fn pitches_above(
+  floor: Floor,
+  text: Str,
+  chorus_count: Count,
+  keys: Keys = Keys {},
+) -> List<List<Int>> {
+  plan(form.beats(chart.parse(text)), chorus_count, 1, keys, floor)
+    .map(chorus => chorus.map(note => Int(note.pitch)))
+}
+
+const c2 = 36
+const a_flat_2 = 44
+
+test "a bar whose second beat has only one note left varies on another" {
+  (text, free_beat) = each(("C/E G/B Am Am/G", 2), ("C/E G/B F/A /", 3), ("C G/B F/A C/G", 0))
+  pitches = pitches_above(a_flat_2, text, 6)
+  for index in 1..6 {
+    expect pitches[index][1] == 47 and pitches[index][free_beat] != pitches[index - 1][free_beat]
+  }
+}
+
+test "a bar of written basses varies by an octave if it has one, and otherwise repeats" {
+  pitches = pitches_above(c2, "2/4 C/E G/B | F/A G/B | C", 6)
+  for index in 1..6 {
+    expect (pitches[index][0] - pitches[index - 1][0]).abs() == 12
+    expect pitches[index][1..4] == [47, 45, 47] and pitches[index][4..] != pitches[index - 1][4..]
+  }
+}
+
+test "above any floor, a bar varies unless it's all slash chords or chords of two notes" (
+  bars: SampleChart,
+  seed: Int,
+  some_keys: SampleKeys,
+  floor: Floor,
+) {
+  keys = each(Keys {}, some_keys.keys())
+  choruses = plan(form.beats(chart.parse(chart_text(bars))), 4, seed, keys, floor)
+  pitches = choruses.map(chorus => chorus.map(note => Int(note.pitch)))
+  for index in 1..4 {
+    step = samples.distance(keys, index) - samples.distance(keys, index - 1)
+    var start = 0
+    for bar in bars {
+      end = start + bar.sum(change => change.beats)
+      (before, after) = (pitches[index - 1][start..end], pitches[index][start..end])
+      has_room = bar.any(
+        change => (change.bass is none or change.beats > 1) and change.quality.notes.size >= 3
+      )
+      if has_room or floor <= 32 {
+        expect after != before and after != before.map(pitch => pitch + step)
+      }
+
+      start = end
+    }
+  }
 }

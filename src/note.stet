@@ -2,7 +2,7 @@
 import ./chord { Chord }
 import ./form { Beat }
 import ./key { Move }
-import ./pitch { Degree, Name, Pitch, PitchClass, class_of }
+import ./pitch { Degree, Floor, Name, Pitch, PitchClass, class_of }
 import ./scale { Context }
 import ./transpose
 
@@ -138,33 +138,38 @@ pub data Echo { pitch: Pitch, step: Move }
 // Whether the following chorus would repeat that pitch, as it is or moved by the step.
 pub fn Echo.repeats(self, pitch: Pitch) -> Bool { @pitch == pitch or @pitch == pitch + @step }
 
-// Each bar has to part from the same bar in the `following` chorus on its second beat, if not
-// before. A bar of one beat does so on that one.
-pub fn echo_to_avoid(beat: Beat, following: [Note], step: Move, at: Int) -> Echo? {
-  if beat.number != min(2, beat.meter) { return none }
-  Echo { pitch: (try following.get(at)).pitch, step }
+// The pitches that are open to a beat.
+pub data Room { floor: Floor, avoid: Echo? = none }
+
+pub fn Room.allows(self, pitch: Pitch) -> Bool {
+  pitch >= @floor and not (@avoid is some(echo) and echo.repeats(pitch))
 }
 
-// Lists every note that the beat allows on the way to `next`, apart from those to `avoid`.
-pub fn options(here: Context, next_beat: Beat, next: Pitch?, avoid: Echo?) -> List<Note> {
+// Whether the room has a note that the beat allows whatever comes next.
+pub fn can_rest(beat: Beat, room: Room) -> Bool {
+  for candidate in room.floor..pitch.highest + 1 {
+    if room.allows(candidate) and resting_job(beat, candidate) is not none { return true }
+  }
+
+  false
+}
+
+// Lists every note in the room that the beat allows on the way to `next`.
+pub fn options(here: Context, next_beat: Beat, next: Pitch?, room: Room) -> List<Note> {
   claim every note in result {
     begins_well(here.beat, note.pitch)
       and does_its_job(here.beat, note, next_beat, next)
       and keeps_to_scale(here, note.job)
-      and not (avoid is some(echo) and echo.repeats(note.pitch))
+      and room.allows(note.pitch)
   }
 
-  // The line is never cornered, since the range has two of the chord's bottom note, and a step
-  // is less than an octave.
+  // The line is never cornered.
+  proved require can_rest(here.beat, room)
   claim result.size > 0
 
-  spec low = pitch.lowest + (here.beat.chord.bottom().class() - pitch.lowest).floor_mod(12)
-  spec safe = if avoid is some(echo) and echo.repeats(Pitch(low)) { low + 12 } else { low }
   var notes = List<Note>()
-  for candidate in pitch.lowest..pitch.highest + 1 {
-    invariant candidate <= safe or notes.size > 0
-
-    if avoid is some(echo) and echo.repeats(candidate) { continue }
+  for candidate in room.floor..pitch.highest + 1 {
+    if not room.allows(candidate) { continue }
     if job_of(here, candidate, next_beat, next) is some(job) {
       notes.push(Note { pitch: candidate, job })
     }

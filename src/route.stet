@@ -1,7 +1,6 @@
 // Finds the cheapest way through a stretch of beats, by the Viterbi algorithm. For each beat, and
 // each pair of pitches on it and the next, it keeps the cost of the best line that leads there.
-import ./key { Move }
-import ./note { Note }
+import ./note { Note, Room }
 import ./pitch { Pitch }
 import ./scale { Context }
 import ./taste { Wish }
@@ -14,19 +13,12 @@ type Grid = [[F64; pitch_count]; pitch_count]
 pub type Routes { first: Size, wishes: List<Wish>, grids: List<Grid> }
 
 // Searches the beats from `first` on, which have one wish each.
-pub fn search(
-  contexts: [Context],
-  following: [Note],
-  step: Move,
-  first: Size,
-  take wishes: List<Wish>,
-) -> Routes {
+pub fn search(contexts: [Context], rooms: [Room], first: Size, take wishes: List<Wish>) -> Routes {
   var routes = Routes { first, wishes, grids: [] }
   for at in first..first + routes.wishes.size - 1 {
     var grid: Grid = [[F64.infinity(); pitch_count]; pitch_count]
-    avoid = note.echo_to_avoid(contexts[at].beat, following, step, at)
-    for next in pitch.lowest..=pitch.highest {
-      for option in note.options(contexts[at], contexts[at + 1].beat, Pitch(next), avoid) {
+    for next in rooms[at + 1].floor..=pitch.highest {
+      for option in note.options(contexts[at], contexts[at + 1].beat, Pitch(next), rooms[at]) {
         grid[next - pitch.lowest][option.pitch - pitch.lowest] =
           routes.cost_through(at, option, Pitch(next))
       }
