@@ -7,20 +7,38 @@ import ./form { Count }
 import ./key { ChorusesPerKey, Horn, Keys, Move }
 import ./line
 import ./listing
+import ./pitch { Floor, class_of }
 import ./track { Tempo }
+import ./variety
 import ./wav
+
+// A floor, by its note's name.
+data Lowest { floor: Floor }
+
+Lowest is Shown {
+  fn text(self) -> Text {
+    pitch.plain_name(class_of(@floor), prefers_sharp: false).text_at(@floor)
+  }
+}
+
+Lowest is FromText {
+  misfit = "must be a note from E1 to Ab2, such as C2"
+
+  fn read(text: Str) -> Lowest? { Lowest { floor: try pitch.read_floor(text) } }
+}
 
 // Walks a bass line under a chord chart, saves it as a WAV file, and explains each note.
 data Options {
-  chart: cli.FileOrDash?,             // the chord chart, or else standard input
-  out: cli.File?,                     // where to save the track, or else practice.wav
-  tempo: Tempo = 120,                 // beats a minute
-  choruses: Count = 3,                // how many trips through the tune
-  seed: Int = 1,                      // another number gives another line
-  horn: Horn = :concert,              // whose pitch the chart is written in
-  transpose: Move = 0,                // move the whole tune N half steps, upward if positive
-  step: Move?,                        // move it N more after each chorus
+  chart: cli.FileOrDash?,  // the chord chart, or else standard input
+  out: cli.File?,  // where to save the track, or else practice.wav
+  tempo: Tempo = 120,  // beats a minute
+  choruses: Count = 3,  // how many trips through the tune
+  seed: Int = 1,  // another number gives another line
+  horn: Horn = :concert,  // whose pitch the chart is written in
+  transpose: Move = 0,  // move the whole tune N half steps, upward if positive
+  step: Move?,  // move it N more after each chorus
   choruses_per_key: ChorusesPerKey?,  // take that step only after every K choruses
+  lowest: Lowest = Lowest { floor: pitch.lowest },  // the lowest note to play, from E1 to Ab2
 } where choruses_per_key is none or step is not none, "--every needs --step"
 
 Options is cli.Cli {
@@ -32,7 +50,8 @@ Options is cli.Cli {
   horn as "--horn NAME",
   transpose as "--transpose N",
   step as "--step N",
-  choruses_per_key as "--every K"
+  choruses_per_key as "--every K",
+  lowest as "--lowest NOTE"
 }
 
 type Failure { exit_code: u8, message: Text }
@@ -74,28 +93,29 @@ fn chorus_beats(sections: [form.Section], choruses: Count, tempo: Tempo) -> List
 }
 
 fn run(options: Options) {
-  // The line is planned for the chart's own beats, with the choruses, the seed and the keys that
-  // were asked for.
-  claim before line.plan(planned_beats, chorus_count, seed, planned_keys) {
+  // The line is planned for the chart's own beats, with the choruses, the seed, the keys and the
+  // lowest note that were asked for.
+  claim before line.plan(planned_beats, chorus_count, seed, planned_keys, floor) {
     chorus_count == options.choruses
       and seed == options.seed
       and planned_keys.horn == options.horn
       and planned_keys.transpose == options.transpose
       and planned_keys.step == (options.step else 0)
       and planned_keys.choruses_per_key == (options.choruses_per_key else 1)
+      and floor == options.lowest.floor
       and any read_chart(_) returned chart_read { planned_beats == form.beats(chart_read) }
   }
 
   // The track and the listing are both made from that one line.
   claim line.plan.calls.size <= 1
   claim before track.write(played_beats, played, tempo, _) {
-    tempo == options.tempo and any line.plan(planned_beats, _, _, _) returned planned {
+    tempo == options.tempo and any line.plan(planned_beats, _, _, _, _) returned planned {
       played_beats == planned_beats and played == planned.flat_map(chorus => chorus)
     }
   }
 
   claim before listing.chorus_text(listed_beats, listed, _, listed_keys) {
-    any line.plan(planned_beats, _, _, planned_keys) returned planned {
+    any line.plan(planned_beats, _, _, planned_keys, _) returned planned {
       listed_beats == planned_beats and listed == planned and listed_keys == planned_keys
     }
   }
@@ -114,7 +134,12 @@ fn run(options: Options) {
     choruses_per_key: options.choruses_per_key else 1,
   }
 
-  choruses = line.plan(beats, options.choruses, options.seed, keys)
+  choruses = line.plan(beats, options.choruses, options.seed, keys, options.lowest.floor)
+  if variety.repeats_a_chorus(choruses, keys) {
+    fail bad_input(
+      "--lowest {options.lowest} leaves too few notes to vary this chart's line, so lower it, or play one chorus"
+    )
+  }
 
   // The track comes first, so that it's saved even if nobody reads the listing to its end.
   notes = choruses.flat_map(chorus => chorus)

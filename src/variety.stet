@@ -1,6 +1,6 @@
 // Keeps a bar from being played as it is in the next chorus, or just moved by the step, by closing
 // those pitches to one of its beats.
-import ./key { Move }
+import ./key { Keys, Move }
 import ./note { Echo, Note, Room, can_rest }
 import ./pitch { Floor }
 import ./scale { Context }
@@ -26,4 +26,24 @@ pub fn rooms(contexts: [Context], floor: Floor, following: [Note], step: Move) -
   }
 
   all
+}
+
+// Whether any chorus is played as the one before it, or just moved by the step.
+pub fn repeats_a_chorus(choruses: [List<Note>], keys: Keys) -> Bool {
+  for index in 1..choruses.size {
+    (earlier, later) = (choruses[index - 1], choruses[index])
+    if is_copy(earlier, later, 0) or is_copy(earlier, later, keys.step_after(index - 1)) {
+      return true
+    }
+  }
+
+  false
+}
+
+fn is_copy(earlier: [Note], later: [Note], step: Move) -> Bool {
+  for at, note in earlier {
+    if later[at].pitch != note.pitch + step { return false }
+  }
+
+  true
 }
