@@ -1,7 +1,7 @@
 // The long shape of the line: climbs and descents of a few bars each, which pay no heed to where a
 // chorus ends. The line is drawn toward this shape, as far as the chords let it.
 import random { Rng }
-import ./pitch { Pitch }
+import ./pitch { Floor, Pitch }
 
 pub data Aim { height: F64, is_climbing: Bool }
 
@@ -17,11 +17,18 @@ fn summit(edit rng: Rng) -> Pitch {
 
 fn valley(edit rng: Rng) -> Pitch { rng.between(pitch.lowest, 34) }
 
+// The shape is drawn for the bass's whole range, and then shrunk to fit above the floor.
+fn shrunk(height: Pitch, floor: Floor) -> Int {
+  pitch.highest
+    - (pitch.highest - height) * (pitch.highest - floor) / (pitch.highest - pitch.lowest)
+}
+
 // Returns an aim for each beat.
-pub fn draw(beat_count: Size, edit rng: Rng) -> List<Aim> {
-  var aims = List<Aim>(), from: Pitch = rng.between(33, 43), is_climbing = from < 39
+pub fn draw(beat_count: Size, floor: Floor, edit rng: Rng) -> List<Aim> {
+  start: Pitch = rng.between(33, 43)
+  var aims = List<Aim>(), from = shrunk(start, floor), is_climbing = start < 39
   while aims.size < beat_count {
-    to = if is_climbing { summit(edit rng) } else { valley(edit rng) }
+    to = shrunk(if is_climbing { summit(edit rng) } else { valley(edit rng) }, floor)
     length = slope_length((to - from).abs(), edit rng)
     for step in 0..length {
       aims.push(Aim { height: F64(from) + F64((to - from) * step) / F64(length), is_climbing })
@@ -35,10 +42,14 @@ pub fn draw(beat_count: Size, edit rng: Rng) -> List<Aim> {
   aims
 }
 
-test "the shape has no jumps, and moves the way that it says" (seed: u32, beat_count: u8) {
+test "the shape has no jumps, and moves the way that it says" (
+  seed: u32,
+  beat_count: u8,
+  floor: Floor,
+) {
   var rng = random.new(seed)
-  aims = draw(beat_count, edit rng)
-  expect aims.size == beat_count
+  aims = draw(beat_count, floor, edit rng)
+  expect aims.size == beat_count and aims.all(aim => F64(floor) <= aim.height <= 55.0)
   for at in 1..aims.size {
     rise = aims[at].height - aims[at - 1].height
     expect rise.abs() < 3.0 and (rise > 0.0) == aims[at - 1].is_climbing

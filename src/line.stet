@@ -93,7 +93,7 @@ pub fn plan(
 
   var rng = random.new(seed)
   typed = scale.contexts(beats)
-  aims = contour.draw(beats.size * chorus_count, edit rng)
+  aims = contour.draw(beats.size * chorus_count, floor, edit rng)
   var choruses = List.filled(chorus_count, List<Note>())
   for index in reverse 0..chorus_count {
     invariant every done in index..chorus_count {

@@ -44,11 +44,11 @@ test "any chart gets a line that keeps the rules" (
 // Four choruses, end to end.
 data Performance { beats: List<Beat>, notes: List<Note> }
 
-fn perform(text: Str, keys: Keys = Keys {}) -> Performance {
+fn perform(text: Str, keys: Keys = Keys {}, floor: Floor = 28) -> Performance {
   beats = form.beats(chart.parse(text))
   Performance {
     beats: beats + beats + beats + beats,
-    notes: plan(beats, 4, each(1, 2), keys).flat_map(chorus => chorus),
+    notes: plan(beats, 4, each(1, 2), keys, floor).flat_map(chorus => chorus),
   }
 }
 
@@ -277,4 +277,46 @@ test "above any floor, a bar varies unless it's all slash chords or chords of tw
       start = end
     }
   }
+}
+
+// How often 48 choruses of the blues move by step, and meet a new chord on its root, as
+// percentages.
+fn blues_habits(floor: Floor, seed: Int) -> (Int, Int) {
+  beats = form.beats(chart.parse(blues))
+  notes = plan(beats, 48, seed, Keys {}, floor).flat_map(chorus => chorus)
+  var steps = 0, changes = 0, roots = 0
+  for at in 1..notes.size {
+    if (notes[at].pitch - notes[at - 1].pitch).abs() is 1 | 2 { steps += 1 }
+    if beats[at % beats.size].chord == beats[(at - 1) % beats.size].chord { continue }
+    changes += 1
+    if notes[at].job is :chord_note(:root) | :bass_note { roots += 1 }
+  }
+
+  (100 * steps / (notes.size - 1), 100 * roots / changes)
+}
+
+test "above C2, the blues moves by step and meets chords on their roots nearly as often as ever" {
+  seed = each(1, 2)
+  (usual_steps, usual_roots) = blues_habits(28, seed)
+  (steps, roots) = blues_habits(c2, seed)
+  expect steps >= usual_steps - 3 and roots >= usual_roots - 3
+}
+
+test "above a floor, the line still walks, and climbs and descends through the room that's left" {
+  floor: Floor = each(c2, 40, a_flat_2)
+  line = perform(each(blues, standard, "|: Dm7 :| x12"), Keys {}, floor)
+  expect line.percent(at => line.move(at) is 1 | 2) >= 50
+  expect line.percent(at => line.move(at) == 0) <= 2
+
+  // A climb goes from the bottom quarter of the range to the top third, and a descent back again.
+  room = 55 - floor
+  var crossings = 0, is_high = false
+  for note in line.notes {
+    if (if is_high { note.pitch <= floor + room / 4 } else { note.pitch >= 55 - room / 3 }) {
+      crossings += 1
+      is_high = not is_high
+    }
+  }
+
+  expect crossings * 24 >= line.notes.size
 }
