@@ -58,6 +58,9 @@ pub data Beat {
   starts_chord: Bool,  // A chord that's held over a barline starts again there.
 }
 
+// Whether it starts a slash chord, and so has to be that chord's written bass.
+pub fn Beat.starts_on_bass(self) -> Bool { @starts_chord and @chord.bass is not none }
+
 fn Bar.beat(self, index: Int) -> Beat {
   require 0 <= index < @meter
 

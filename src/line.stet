@@ -10,7 +10,7 @@ import ./route
 import ./scale { Context }
 import ./taste { Wish }
 import ./transpose
-import ./variety
+import ./variety { Barred }
 
 // A longer chorus is searched a stretch at a time, since the search keeps 6 KB for each beat.
 const stretch_size = 512
@@ -94,6 +94,7 @@ pub fn plan(
   var rng = random.new(seed)
   typed = scale.contexts(beats)
   aims = contour.draw(beats.size * chorus_count, floor, edit rng)
+  barred = variety.look_ahead(beats, chorus_count, keys, floor)
   var choruses = List.filled(chorus_count, List<Note>())
   for index in reverse 0..chorus_count {
     invariant every done in index..chorus_count {
@@ -125,6 +126,7 @@ pub fn plan(
       chorus_after(choruses, index),
       keys.step_after(index),
       floor,
+      barred[index],
     )
     proof keeps_typed_rules(
       beats,
@@ -336,6 +338,7 @@ fn plan_chorus(
   following: [Note],
   step: Move,
   floor: Floor,
+  barred: Barred,
 ) -> List<Note> {
   claim result.size == contexts.size
   claim every at in 0..contexts.size {
@@ -344,7 +347,7 @@ fn plan_chorus(
 
   claim every at, here in contexts { keeps_to_scale(here, result[at].job) }
 
-  rooms = variety.rooms(contexts, floor, following, step)
+  rooms = variety.rooms(contexts, floor, barred, following, step)
 
   // Each of these notes is replaced before it's read.
   var chorus = List.filled(contexts.size, Note { pitch: pitch.lowest, job: :bass_note })

@@ -320,3 +320,47 @@ test "above a floor, the line still walks, and climbs and descends through the r
 
   expect crossings * 24 >= line.notes.size
 }
+
+// Every way to play those notes in that key, from the floor to G3.
+fn ways_to_play(basses: [samples.Key], key: Int, floor: Floor) -> List<List<Int>> {
+  var ways: List<List<Int>> = [[]]
+  for bass in basses {
+    pitches = List
+      .filled_by(56 - floor, at => floor + at)
+      .filter(pitch => (pitch - bass.class() - key) % 12 == 0)
+    ways = ways.flat_map(way => pitches.map(pitch => way + [pitch]))
+  }
+
+  ways
+}
+
+fn is_varied(before: [Int], after: [Int], step: Int) -> Bool {
+  after != before and after != before.map(pitch => pitch + step)
+}
+
+type Basses = List<samples.Key> where 1 <= it.size <= 4
+
+test "a bar of written basses varies in every chorus, if any choice of octaves would do that" (
+  basses: Basses,
+  seed: Int,
+  some_keys: SampleKeys,
+) {
+  keys = some_keys.keys()
+  floor = Floor(each(33..45))
+  bar = basses.map(bass => "C/{bass.text()}").join(" ")
+  beats = form.beats(chart.parse("{basses.size}/4 {bar} | 1/4 C"))
+  played = plan(beats, 6, seed, keys, floor)
+    .map(chorus => chorus[..basses.size].map(note => Int(note.pitch)))
+
+  // These are the ways to play the latest chorus that a varied line could have led to.
+  horn = samples.sounds_above(keys.horn)
+  var ways = ways_to_play(basses, samples.distance(keys, 0) + horn, floor), has_varied = true
+  for index in 1..6 {
+    step = samples.distance(keys, index) - samples.distance(keys, index - 1)
+    ways = ways_to_play(basses, samples.distance(keys, index) + horn, floor)
+      .filter(after => ways.any(before => is_varied(before, after, step)))
+    has_varied = has_varied and is_varied(played[index - 1], played[index], step)
+  }
+
+  expect has_varied == not ways.is_empty()
+}

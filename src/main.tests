@@ -624,6 +624,14 @@ test "a chorus that could only repeat the one before is refused, and nothing is 
   })
 }
 
+test "a chorus with no choice isn't refused if the next key has one" with scenarios {
+  with_tool(() => {
+    options = "-c 2 -t 1000 -s {each(1..5)} --step 5 --lowest F2"
+    rows = beat_rows(run_command(options, input: "2/4 G/B Am/C").stdout)
+    expect rows.map(row => row[17..21].trim()).join(" ") == "B2 C3 E3 F2"
+  })
+}
+
 test "one beat with a choice is enough to vary a chorus" with scenarios {
   with_tool(() => {
     input = each("2/4 G/B Am/C | Bb/D C", "2/4 G/B Am/C | Bb/D Dm/F")

@@ -139,10 +139,14 @@ pub data Echo { pitch: Pitch, step: Move }
 pub fn Echo.repeats(self, pitch: Pitch) -> Bool { @pitch == pitch or @pitch == pitch + @step }
 
 // The pitches that are open to a beat.
-pub data Room { floor: Floor, avoid: Echo? = none }
+pub data Room {
+  floor: Floor,
+  barred: Pitch? = none,  // to part from the chorus before
+  avoid: Echo? = none,    // to part from the one after
+}
 
 pub fn Room.allows(self, pitch: Pitch) -> Bool {
-  pitch >= @floor and not (@avoid is some(echo) and echo.repeats(pitch))
+  pitch >= @floor and @barred != pitch and not (@avoid is some(echo) and echo.repeats(pitch))
 }
 
 // Whether the room has a note that the beat allows whatever comes next.

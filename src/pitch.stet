@@ -9,6 +9,8 @@ pub type Pitch = Int where lowest <= it <= highest
 // The bottom of a line's range. Even from Ab2, there's one of each of the twelve notes.
 pub type Floor = Int where lowest <= it <= highest - 11
 
+pub const two_octave_floor = highest - 23  // Ab1, the highest that leaves two of each
+
 // A note in any octave, in half steps above C.
 pub type PitchClass = Int where 0 <= it < 12
 
@@ -52,6 +54,16 @@ pub table Degree   | letters: Size | half_steps: PitchClass | label: Str {
 }
 
 pub fn class_of(pitch: Pitch) -> PitchClass { pitch % 12 }
+
+// Lists the note's pitches from the floor up.
+pub fn octaves(class: PitchClass, floor: Floor) -> List<Pitch> {
+  var pitches = List<Pitch>()
+  for pitch in floor..highest + 1 {
+    if class_of(pitch) == class { pitches.push(pitch) }
+  }
+
+  pitches
+}
 
 pub fn Name.class(self) -> PitchClass {
   (@letter.half_steps + @accidental.half_steps).floor_mod(12)
