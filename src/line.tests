@@ -364,3 +364,12 @@ test "a bar of written basses varies in every chorus, if any choice of octaves w
 
   expect has_varied == not ways.is_empty()
 }
+
+test "a bar of two-note chords may part from the next chorus on two beats, if one can't do" {
+  // Each chord has two notes left, and the next key's root is often one of them.
+  beats = form.beats(chart.parse(each("3/4 F5 Db5 C5", "2/4 Bb5 A5")))
+  step: Move = each(-5, 7)
+  pitches = plan(beats, 12, each(1..5), Keys { step }, a_flat_2)
+    .map(chorus => chorus.map(note => Int(note.pitch)))
+  for index in 1..12 { expect is_varied(pitches[index - 1], pitches[index], step) }
+}

@@ -1,7 +1,6 @@
 // The rules of a walking line: which notes a beat allows, and what job each would do there.
 import ./chord { Chord }
 import ./form { Beat }
-import ./key { Move }
 import ./pitch { Degree, Floor, Name, Pitch, PitchClass, class_of }
 import ./scale { Context }
 import ./transpose
@@ -132,22 +131,10 @@ pub fn job_of(here: Context, pitch: Pitch, next_beat: Beat, next: Pitch?) -> Job
   :scale_step(try step)
 }
 
-// A pitch of the following chorus, which is `step` half steps above this one.
-pub data Echo { pitch: Pitch, step: Move }
+// The pitches that are open to a beat. Some are closed so that its bar will vary.
+pub data Room { floor: Floor, closed: List<Int> = [] }
 
-// Whether the following chorus would repeat that pitch, as it is or moved by the step.
-pub fn Echo.repeats(self, pitch: Pitch) -> Bool { @pitch == pitch or @pitch == pitch + @step }
-
-// The pitches that are open to a beat.
-pub data Room {
-  floor: Floor,
-  barred: Pitch? = none,  // to part from the chorus before
-  avoid: Echo? = none,    // to part from the one after
-}
-
-pub fn Room.allows(self, pitch: Pitch) -> Bool {
-  pitch >= @floor and @barred != pitch and not (@avoid is some(echo) and echo.repeats(pitch))
-}
+pub fn Room.allows(self, pitch: Int) -> Bool { pitch >= @floor and not @closed.has(pitch) }
 
 // Whether the room has a note that the beat allows whatever comes next.
 pub fn can_rest(beat: Beat, room: Room) -> Bool {

@@ -2,7 +2,7 @@
 // those pitches to one of its beats.
 import ./form { Beat, Count }
 import ./key { Keys, Move }
-import ./note { Echo, Note, Room, can_rest }
+import ./note { Note, Room, can_rest }
 import ./pitch { Floor, Pitch, PitchClass }
 import ./scale { Context }
 
@@ -60,24 +60,37 @@ pub fn rooms(
   following: [Note],
   step: Move,
 ) -> List<Room> {
-  var all = List.filled_by(contexts.size, at => Room { floor, barred: barred.get(at) })
+  var all = List.filled(contexts.size, Room { floor })
+  for at, pitch in barred { all[at].closed.push(pitch) }
   if following.is_empty() { return all }
   for start, here in contexts {
     if here.beat.number != 1 { continue }
-
-    // A bar parts on its second beat. If a high floor leaves that one no other note, it parts on
-    // the next that has one, and on its downbeat last of all.
-    for turn in 1..here.beat.meter + 1 {
-      at = start + turn % here.beat.meter
-      narrower = Room { ..all[at], avoid: Echo { pitch: following[at].pitch, step } }
-      if can_rest(contexts[at].beat, narrower) {
-        all[at] = narrower
-        break
-      }
-    }
+    part_bar(contexts, edit all, start, following, 0)
+    part_bar(contexts, edit all, start, following, step)
   }
 
   all
+}
+
+// Closes a pitch to one beat of the bar at `start`, so that the following chorus can't be this one
+// moved by `shift`. That's the second beat. If a high floor leaves it no other note, it's the next
+// that has one, and the downbeat last of all.
+fn part_bar(
+  contexts: [Context],
+  edit rooms: List<Room>,
+  start: Size,
+  following: [Note],
+  shift: Move,
+) {
+  meter = contexts[start].beat.meter
+  for turn in 1..meter + 1 {
+    at = start + turn % meter
+    narrower = Room { ..rooms[at], closed: rooms[at].closed + [following[at].pitch - shift] }
+    if can_rest(contexts[at].beat, narrower) {
+      rooms[at] = narrower
+      return
+    }
+  }
 }
 
 // Whether any chorus is played as the one before it, or just moved by the step.
