@@ -4,13 +4,13 @@ import random
 import ./contour
 import ./form { Bar, Beat, Count, Section }
 import ./key { Keys, Move }
-import ./note { Note, begins_well, does_its_job, does_its_job_in_key, keeps_to_scale }
+import ./note { Note, Room, begins_well, does_its_job, does_its_job_in_key, keeps_to_scale }
 import ./pitch { Floor, Pitch, PitchClass }
 import ./route
 import ./scale { Context }
 import ./taste { Wish }
 import ./transpose
-import ./variety { Barred }
+import ./variety
 
 // A longer chorus is searched a stretch at a time, since the search keeps 6 KB for each beat.
 const stretch_size = 512
@@ -34,11 +34,36 @@ spec fn is_played_well(
     and does_its_job_in_key(beat, note, next_beat, next?.pitch, key, next_key)
 }
 
-// A bar's second beat, or its only one, is never the same note in two choruses running, nor that
-// note moved by the step between them.
-spec fn is_fresh(beat: Beat, chorus: [Note], following: [Note], step: Int, at: Int) -> Bool {
-  is_fork = if beat.meter == 1 { beat.number == 1 } else { beat.number == 2 }
-  not is_fork or (differs(chorus, following, 0, at) and differs(chorus, following, step, at))
+// Whether a bar that begins at `start` is played differently in the following chorus, even once
+// it's moved by `shift`. With a floor up to Ab1, the two differ on its second beat, or its only
+// one. With any floor, they differ if any of its beats has a choice.
+spec fn is_fresh(
+  beats: [Beat],
+  floor: Floor,
+  chorus: [Note],
+  following: [Note],
+  shift: Int,
+  start: Int,
+) -> Bool {
+  first = beats.get(start) else return false
+  end = start + first.meter
+  if first.number != 1 or end > beats.size { return true }
+  (floor > 32 or differs(chorus, following, shift, start + min(1, first.meter - 1)))
+    and ((every at in start..end { not variety.has_choice(beats[at]) })
+      or any at in start..end { differs(chorus, following, shift, at) })
+}
+
+spec fn is_varied(
+  beats: [Beat],
+  floor: Floor,
+  chorus: [Note],
+  following: [Note],
+  step: Int,
+) -> Bool {
+  every start in 0..beats.size {
+    is_fresh(beats, floor, chorus, following, 0, start)
+      and is_fresh(beats, floor, chorus, following, step, start)
+  }
 }
 
 // Whether the following chorus has anything there but this one's pitch, moved by that much.
@@ -84,11 +109,10 @@ pub fn plan(
     every at, here in scale.contexts(beats) { keeps_to_scale(here, chorus[at].job) }
   }
 
-  // No bar takes the same route as it did one chorus earlier, even moved to the new key.
+  // No bar takes the same route as it did one chorus earlier, even moved to the new key, unless
+  // a high floor has left none of its beats a choice.
   claim every index, chorus in result {
-    every at in 0..beats.size {
-      is_fresh(beats[at], chorus, chorus_after(result, index), keys.step_after(index), at)
-    }
+    is_varied(beats, floor, chorus, chorus_after(result, index), keys.step_after(index))
   }
 
   var rng = random.new(seed)
@@ -104,8 +128,14 @@ pub fn plan(
         chorus_after(choruses, done),
         keys.sounding(done),
         keys.sounding(done + 1),
-        keys.step_after(done),
       )
+        and is_varied(
+          beats,
+          floor,
+          choruses[done],
+          chorus_after(choruses, done),
+          keys.step_after(done),
+        )
     }
 
     interval = transpose.interval(beats, keys.sounding(index))
@@ -119,15 +149,14 @@ pub fn plan(
       choruses[index + 1..],
       edit rng,
     )
-    choruses[index] = plan_chorus(
+    rooms = variety.rooms(
       contexts,
-      next_top,
-      wishes,
-      chorus_after(choruses, index),
-      keys.step_after(index),
       floor,
       barred[index],
+      chorus_after(choruses, index),
+      keys.step_after(index),
     )
+    choruses[index] = plan_chorus(contexts, next_top, wishes, rooms, chorus_after(choruses, index))
     proof keeps_typed_rules(
       beats,
       contexts,
@@ -136,6 +165,15 @@ pub fn plan(
       chorus_after(choruses, index),
       keys.sounding(index),
       keys.sounding(index + 1),
+    )
+    proof varies_in_rooms(
+      beats,
+      contexts,
+      keys.sounding(index),
+      floor,
+      rooms,
+      choruses[index],
+      chorus_after(choruses, index),
       keys.step_after(index),
     )
   }
@@ -149,12 +187,32 @@ spec fn is_planned_well(
   following: [Note],
   key: Int,
   following_key: Int,
-  step: Int,
 ) -> Bool {
   every at in 0..beats.size {
     is_played_well(beats, chorus, following, key, following_key, at)
-      and is_fresh(beats[at], chorus, following, step, at)
   }
+}
+
+// A chorus that keeps to its rooms varies as they ask.
+proof fn varies_in_rooms(
+  beats: [Beat],
+  contexts: [Context],
+  key: PitchClass,
+  floor: Floor,
+  rooms: [Room],
+  chorus: [Note],
+  following: [Note],
+  step: Move,
+) {
+  require contexts.size == beats.size and rooms.size == beats.size and chorus.size == beats.size
+  require every at, beat in beats { transpose.is_moved(beat, contexts[at].beat, key) }
+  require every at, room in rooms { room.allows(chorus[at].pitch) }
+  require every start in 0..beats.size {
+    variety.is_parted(contexts, floor, rooms, following, 0, start)
+      and variety.is_parted(contexts, floor, rooms, following, step, start)
+  }
+
+  claim is_varied(beats, floor, chorus, following, step)
 }
 
 // A chorus that keeps the rules under the moved chords keeps them under the typed ones, in its key.
@@ -166,19 +224,17 @@ proof fn keeps_typed_rules(
   following: [Note],
   key: PitchClass,
   following_key: PitchClass,
-  step: Move,
 ) {
   require contexts.size == beats.size and chorus.size == beats.size
   require every at, beat in beats { transpose.is_moved(beat, contexts[at].beat, key) }
   require beats.size > 0 and transpose.is_moved(beats[0], next_top, following_key)
-  require every at in 0..beats.size { keeps_rules(contexts, next_top, chorus, following, step, at) }
-  claim is_planned_well(beats, chorus, following, key, following_key, step)
+  require every at in 0..beats.size { keeps_rules(contexts, next_top, chorus, following, at) }
+  claim is_planned_well(beats, chorus, following, key, following_key)
 
   prove every at in 0..beats.size {
     is_played_well(beats, chorus, following, key, following_key, at)
-      and is_fresh(beats[at], chorus, following, step, at)
   } by {
-    prove keeps_rules(contexts, next_top, chorus, following, step, at)
+    prove keeps_rules(contexts, next_top, chorus, following, at)
     note.moves_with_chord(
       beats[at],
       contexts[at].beat,
@@ -197,47 +253,65 @@ proof fn keeps_typed_rules(
 }
 
 // The claims of `plan` trust each beat's number, meter and chord. This goes by the chart's bars.
-pub proof fn plays_the_chart(sections: [Section], chorus_count: Count, seed: Int, keys: Keys) {
+pub proof fn plays_the_chart(
+  sections: [Section],
+  chorus_count: Count,
+  seed: Int,
+  keys: Keys,
+  floor: Floor,
+) {
   // Every bar of every chorus opens on a note of its first chord, in that chorus's key. No bar has
-  // the pitches that it had one chorus earlier, nor those pitches moved by the step.
+  // the pitches that it had one chorus earlier, nor those pitches moved by the step, unless the
+  // floor is above Ab1 and none of its beats has a choice.
   claim if form.unfold(sections) returns bars
       and form.beats(sections) returns beats
-      and plan(beats, chorus_count, seed, keys) returns choruses {
+      and plan(beats, chorus_count, seed, keys, floor) returns choruses {
     every place in 0..bars.size {
-      opens_well(bars, place, choruses, keys) and varies(bars, place, choruses, keys)
+      opens_well(bars, place, choruses, keys) and varies(bars, place, beats, choruses, keys, floor)
     }
   }
 
   if form.unfold(sections) returns bars
       and form.beats(sections) returns beats
-      and plan(beats, chorus_count, seed, keys) returns choruses {
+      and plan(beats, chorus_count, seed, keys, floor) returns choruses {
     prove every place in 0..bars.size {
-      opens_well(bars, place, choruses, keys) and varies(bars, place, choruses, keys)
+      opens_well(bars, place, choruses, keys) and varies(bars, place, beats, choruses, keys, floor)
     } by {
-      plays_the_bar(bars, place, beats, choruses, keys)
+      plays_the_bar(bars, place, beats, choruses, keys, floor)
     }
   }
 }
 
-proof fn plays_the_bar(bars: [Bar], place: Int, beats: [Beat], choruses: [List<Note>], keys: Keys) {
+proof fn plays_the_bar(
+  bars: [Bar],
+  place: Int,
+  beats: [Beat],
+  choruses: [List<Note>],
+  keys: Keys,
+  floor: Floor,
+) {
   require form.is_laid_out(bars, place, beats)
   require every index, chorus in choruses {
     following = chorus_after(choruses, index)
     every at in 0..beats.size {
       is_played_well(beats, chorus, following, keys.sounding(index), keys.sounding(index + 1), at)
-        and is_fresh(beats[at], chorus, following, keys.step_after(index), at)
-    }
+    } and is_varied(beats, floor, chorus, following, keys.step_after(index))
   }
 
-  claim opens_well(bars, place, choruses, keys) and varies(bars, place, choruses, keys)
+  claim opens_well(bars, place, choruses, keys)
+    and varies(bars, place, beats, choruses, keys, floor)
 
   start = form.downbeat(bars, place)
-
-  // Two choruses part on the bar's second beat, or on its only one.
-  fork = start + min(1, bars[place].meter - 1)
   prove every index in 1..choruses.size {
-    differs(choruses[index - 1], choruses[index], 0, fork)
-      and differs(choruses[index - 1], choruses[index], keys.step_after(index - 1), fork)
+    is_fresh(beats, floor, choruses[index - 1], choruses[index], 0, start)
+      and is_fresh(
+        beats,
+        floor,
+        choruses[index - 1],
+        choruses[index],
+        keys.step_after(index - 1),
+        start,
+      )
   }
 }
 
@@ -248,14 +322,45 @@ spec fn opens_well(bars: [Bar], place: Int, choruses: [List<Note>], keys: Keys) 
   }
 }
 
-spec fn varies(bars: [Bar], place: Int, choruses: [List<Note>], keys: Keys) -> Bool {
+spec fn varies(
+  bars: [Bar],
+  place: Int,
+  beats: [Beat],
+  choruses: [List<Note>],
+  keys: Keys,
+  floor: Floor,
+) -> Bool {
   start = form.downbeat(bars, place)
+  end = start + bars[place].meter
+  if floor > 32 and every at in start..end { not variety.has_choice(beats[at]) } { return true }
   every index in 1..choruses.size {
-    any at in start..start + bars[place].meter {
-      differs(choruses[index - 1], choruses[index], 0, at)
-        and differs(choruses[index - 1], choruses[index], keys.step_after(index - 1), at)
-    }
+    (earlier, later) = (choruses[index - 1], choruses[index])
+    (any at in start..end { differs(earlier, later, 0, at) })
+      and any at in start..end { differs(earlier, later, keys.step_after(index - 1), at) }
   }
+}
+
+// The command refuses a line that repeats a chorus. One bar with a choice rules that out, and so
+// does a floor up to Ab1.
+pub proof fn is_never_refused(
+  sections: [Section],
+  chorus_count: Count,
+  seed: Int,
+  keys: Keys,
+  floor: Floor,
+  place: Size,
+  beat: Size,
+) {
+  claim if form.unfold(sections) returns bars
+      and form.beats(sections) returns beats
+      and plan(beats, chorus_count, seed, keys, floor) returns choruses
+      and place < bars.size
+      and beat < bars[place].meter
+      and (floor <= 32 or variety.has_choice(beats[form.downbeat(bars, place) + beat])) {
+    not variety.repeats_a_chorus(choruses, keys)
+  }
+
+  plays_the_chart(sections, chorus_count, seed, keys, floor)
 }
 
 // What the player reads, played on her horn, fits the bass. This goes by the chords that the
@@ -265,11 +370,12 @@ pub proof fn fits_what_is_read(
   chorus_count: Count,
   seed: Int,
   keys: Keys,
+  floor: Floor,
   index: Size,
   at: Size,
 ) {
   require index < chorus_count and at < beats.size
-  claim if plan(beats, chorus_count, seed, keys) returns choruses
+  claim if plan(beats, chorus_count, seed, keys, floor) returns choruses
       and transpose.interval(beats, keys.written(index)) returns interval
       and interval.move(beats[at]) returns listed {
     played = choruses[index][at]
@@ -283,7 +389,7 @@ pub proof fn fits_what_is_read(
     }
   }
 
-  if plan(beats, chorus_count, seed, keys) returns choruses
+  if plan(beats, chorus_count, seed, keys, floor) returns choruses
       and transpose.interval(beats, keys.written(index)) returns interval
       and interval.move(beats[at]) returns listed {
     prove is_played_well(
@@ -317,16 +423,13 @@ spec fn keeps_rules(
   next_top: Beat,
   chorus: [Note],
   following: [Note],
-  step: Int,
   at: Int,
 ) -> Bool {
   note = chorus.get(at) else return false
   beat = contexts.get(at)?.beat else return false
   next_beat = contexts.get(at + 1)?.beat else next_top
   next = chorus.get(at + 1) else following.first()
-  begins_well(beat, note.pitch)
-    and does_its_job(beat, note, next_beat, next?.pitch)
-    and is_fresh(beat, chorus, following, step, at)
+  begins_well(beat, note.pitch) and does_its_job(beat, note, next_beat, next?.pitch)
 }
 
 // `contexts` are in the key that sounds, and `next_top` is the following chorus's first beat, in
@@ -335,19 +438,17 @@ fn plan_chorus(
   contexts: [Context],
   next_top: Beat,
   wishes: [Wish],
+  rooms: [Room],
   following: [Note],
-  step: Move,
-  floor: Floor,
-  barred: Barred,
 ) -> List<Note> {
+  proved require rooms.size == contexts.size
+  proved require every at, here in contexts { note.has_note(here.beat, rooms[at]) }
   claim result.size == contexts.size
-  claim every at in 0..contexts.size {
-    keeps_rules(contexts, next_top, result, following, step, at)
-  }
+  claim every at in 0..contexts.size { keeps_rules(contexts, next_top, result, following, at) }
 
   claim every at, here in contexts { keeps_to_scale(here, result[at].job) }
 
-  rooms = variety.rooms(contexts, floor, barred, following, step)
+  claim every at, room in rooms { room.allows(result[at].pitch) }
 
   // Each of these notes is replaced before it's read.
   var chorus = List.filled(contexts.size, Note { pitch: pitch.lowest, job: :bass_note })

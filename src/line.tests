@@ -334,7 +334,7 @@ fn ways_to_play(basses: [samples.Key], key: Int, floor: Floor) -> List<List<Int>
   ways
 }
 
-fn is_varied(before: [Int], after: [Int], step: Int) -> Bool {
+fn is_another_route(before: [Int], after: [Int], step: Int) -> Bool {
   after != before and after != before.map(pitch => pitch + step)
 }
 
@@ -358,8 +358,8 @@ test "a bar of written basses varies in every chorus, if any choice of octaves w
   for index in 1..6 {
     step = samples.distance(keys, index) - samples.distance(keys, index - 1)
     ways = ways_to_play(basses, samples.distance(keys, index) + horn, floor)
-      .filter(after => ways.any(before => is_varied(before, after, step)))
-    has_varied = has_varied and is_varied(played[index - 1], played[index], step)
+      .filter(after => ways.any(before => is_another_route(before, after, step)))
+    has_varied = has_varied and is_another_route(played[index - 1], played[index], step)
   }
 
   expect has_varied == not ways.is_empty()
@@ -371,5 +371,7 @@ test "a bar of two-note chords may part from the next chorus on two beats, if on
   step: Move = each(-5, 7)
   pitches = plan(beats, 12, each(1..5), Keys { step }, a_flat_2)
     .map(chorus => chorus.map(note => Int(note.pitch)))
-  for index in 1..12 { expect is_varied(pitches[index - 1], pitches[index], step) }
+  for index in 1..12 {
+    expect is_another_route(pitches[index - 1], pitches[index], step)
+  }
 }

@@ -114,6 +114,25 @@ fn run(options: Options) {
     }
   }
 
+  // No track has a note below the lowest that was asked for, or a chorus that copies the one
+  // before.
+  claim before track.write(_, played, _, _) {
+    every note in played { note.pitch >= options.lowest.floor }
+  }
+
+  claim before track.write(_, _, _, _) {
+    any line.plan(_, _, _, planned_keys, _) returned planned {
+      every index in 1..planned.size {
+        not variety.copies(planned[index - 1], planned[index], 0)
+          and not variety.copies(
+            planned[index - 1],
+            planned[index],
+            planned_keys.step_after(index - 1),
+          )
+      }
+    }
+  }
+
   claim before listing.chorus_text(listed_beats, listed, _, listed_keys) {
     any line.plan(planned_beats, _, _, planned_keys, _) returned planned {
       listed_beats == planned_beats and listed == planned and listed_keys == planned_keys

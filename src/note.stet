@@ -95,9 +95,14 @@ pub spec fn keeps_to_scale(here: Context, job: Job) -> Bool {
   if job is :scale_step(degree) { here.steps.has(degree) } else { true }
 }
 
-// Returns the job of a pitch that the beat allows whatever comes next.
+// Whether the beat allows the pitch whatever comes next.
+pub spec fn rests_on(beat: Beat, pitch: Int) -> Bool {
+  belongs_to(beat.chord, pitch) and begins_well(beat, pitch)
+}
+
+// Returns the job of such a pitch.
 pub fn resting_job(beat: Beat, pitch: Pitch) -> Job? {
-  claim if result is not none { belongs_to(beat.chord, pitch) and begins_well(beat, pitch) }
+  claim (result is not none) == rests_on(beat, pitch)
   claim if class_of(pitch) == beat.chord.bottom().class() { result is not none }
 
   if beat.chord.bass is some(bass) {
@@ -116,7 +121,7 @@ pub fn job_of(here: Context, pitch: Pitch, next_beat: Beat, next: Pitch?) -> Job
       and keeps_to_scale(here, job)
   }
 
-  claim if class_of(pitch) == here.beat.chord.bottom().class() { result is not none }
+  claim if rests_on(here.beat, pitch) { result is not none }
 
   if resting_job(here.beat, pitch) is some(job) { return job }
   if here.beat.starts_chord { return none }
@@ -137,7 +142,15 @@ pub data Room { floor: Floor, closed: List<Int> = [] }
 pub fn Room.allows(self, pitch: Int) -> Bool { pitch >= @floor and not @closed.has(pitch) }
 
 // Whether the room has a note that the beat allows whatever comes next.
+pub spec fn has_note(beat: Beat, room: Room) -> Bool {
+  any candidate in room.floor..pitch.highest + 1 {
+    not room.closed.has(candidate) and rests_on(beat, candidate)
+  }
+}
+
 pub fn can_rest(beat: Beat, room: Room) -> Bool {
+  claim result == has_note(beat, room)
+
   for candidate in room.floor..pitch.highest + 1 {
     if room.allows(candidate) and resting_job(beat, candidate) is not none { return true }
   }
@@ -155,7 +168,7 @@ pub fn options(here: Context, next_beat: Beat, next: Pitch?, room: Room) -> List
   }
 
   // The line is never cornered.
-  proved require can_rest(here.beat, room)
+  proved require has_note(here.beat, room)
   claim result.size > 0
 
   var notes = List<Note>()

@@ -55,10 +55,22 @@ pub table Degree   | letters: Size | half_steps: PitchClass | label: Str {
 
 pub fn class_of(pitch: Pitch) -> PitchClass { pitch % 12 }
 
+pub spec fn has_other_octave(pitch: Int, floor: Floor) -> Bool {
+  pitch - 12 >= floor or pitch + 12 <= highest
+}
+
 // Lists the note's pitches from the floor up.
 pub fn octaves(class: PitchClass, floor: Floor) -> List<Pitch> {
+  claim every pitch in result { result.size == 1 or has_other_octave(pitch, floor) }
+
   var pitches = List<Pitch>()
   for pitch in floor..highest + 1 {
+    invariant every found in pitches {
+      floor <= found < pitch
+        and class_of(found) == class
+        and (pitches.size == 1 or has_other_octave(found, floor))
+    }
+
     if class_of(pitch) == class { pitches.push(pitch) }
   }
 

@@ -14,6 +14,9 @@ pub type Routes { first: Size, wishes: List<Wish>, grids: List<Grid> }
 
 // Searches the beats from `first` on, which have one wish each.
 pub fn search(contexts: [Context], rooms: [Room], first: Size, take wishes: List<Wish>) -> Routes {
+  proved require rooms.size == contexts.size
+  proved require every at, here in contexts { note.has_note(here.beat, rooms[at]) }
+
   var routes = Routes { first, wishes, grids: [] }
   for at in first..first + routes.wishes.size - 1 {
     var grid: Grid = [[F64.infinity(); pitch_count]; pitch_count]
