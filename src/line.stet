@@ -359,8 +359,6 @@ pub proof fn is_never_refused(
       and (floor <= 32 or variety.has_choice(beats[form.downbeat(bars, place) + beat])) {
     not variety.repeats_a_chorus(choruses, keys)
   }
-
-  plays_the_chart(sections, chorus_count, seed, keys, floor)
 }
 
 // What the player reads, played on her horn, fits the bass. This goes by the chords that the

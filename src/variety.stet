@@ -26,16 +26,12 @@ pub fn look_ahead(beats: [Beat], chorus_count: Count, keys: Keys, floor: Floor) 
   var barred = List.filled(chorus_count, Barred())
   if floor <= pitch.two_octave_floor { return barred }
   for start, downbeat in beats {
-    invariant every chorus in barred { may_bar_all(beats, floor, chorus) }
-
     if downbeat.number != 1 { continue }
     bar = beats[start..start + downbeat.meter]
     if not bar.all(beat => beat.starts_on_bass()) { continue }
 
     var earlier = basses(bar, keys.sounding(0), floor)
     for index in 1..chorus_count {
-      invariant every chorus in barred { may_bar_all(beats, floor, chorus) }
-
       var later = basses(bar, keys.sounding(index), floor)
       if way_out(earlier, later, keys.step_after(index - 1)) is some((at, pitch)) {
         barred[index][start + at] = pitch
@@ -105,6 +101,7 @@ pub fn rooms(
 
   if following.is_empty() { return all }
   for start, here in contexts {
+    // However many pitches have been closed, no beat is left without a note.
     invariant are_sound(contexts, floor, all, following, step)
     invariant every done in 0..start {
       is_parted(contexts, floor, all, following, 0, done)
@@ -154,7 +151,6 @@ fn part_bar(
 
   meter = contexts[start].beat.meter
   for turn in 1..meter + 1 {
-    invariant rooms == old rooms
     invariant every tried in start..end {
       if start < tried < start + turn or turn > meter {
         not can_part(contexts, rooms, following, shift, tried)
