@@ -100,6 +100,8 @@
 - From `--lowest A1` up, some notes have only one octave left. A slash chord still begins on its bass
   note, however far the leap. A bar still varies, on another beat if its second can't.
 - A bar may repeat, as it was or moved by the step, only if each of its beats starts a slash chord or
-  has a chord of fewer than three notes. Even then it takes another note or octave if it has one.
+  has a chord of fewer than three notes. A bar of slash chords alone repeats only if no choice of
+  octaves would vary it in every chorus.
 - If a whole chorus would repeat the one before in that way, the command exits with 2, names
-  `--lowest` and saves nothing.
+  `--lowest` and saves nothing. With `--step`, that can happen though some other line would have
+  done, since each bar is varied by itself, and only bars of slash chords look ahead.

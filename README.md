@@ -28,8 +28,8 @@ The track only replaces a file that's empty or is a WAV. An interrupted save may
 unfinished file beside the track, until that track is next saved.
 
 It exits with 1 for a mistake in the chart, and with 3 if it can't write its output. It exits with 2
-for a bad option, an unreadable chart, a track that's too long, or a file of the track's name that
-isn't a WAV.
+for a bad option, an unreadable chart, a track that's too long, a chart that can't be varied above
+`--lowest`, or a file of the track's name that isn't a WAV.
 
 ## Horns and keys
 
@@ -69,6 +69,23 @@ cycle of fourths, through all twelve keys, with one count-in and no pause:
 You read it in G, C, F, Bb, Eb, Ab, Db, F#, B, E, A and D. The chords, notes and jobs are what you
 read on your horn, in each chorus's key. `sounds` and the plot show the bass's real pitch.
 
+## A small speaker
+
+    --lowest NOTE  The lowest note that the bass may play, from E1 (the default) to Ab2.
+
+A phone blurs the deepest notes, so try this:
+
+    tmp/walkbass charts/blues.txt --lowest C2
+
+NOTE is written as in a concert listing, so Ab2 and G#2 are the same, and Cb2 is B1. It's the pitch
+that sounds, on any horn and in every key. The top is still G3, and the line climbs and descends in
+the room that's left.
+
+From A1 up, some notes have only one octave left, and a slash chord still begins on its written
+bass. So a bar with a slash chord on every beat may have to repeat in the next chorus, as may one
+of chords like C5 that have fewer than three notes. If a whole chorus would repeat, the command
+exits with 2, and you can ask for a lower note or for one chorus.
+
 ## Charts
 
 charts/ has four examples. Put spaces between the signs, and write chords in concert pitch, unless
@@ -94,8 +111,8 @@ out.
 
 ## What's proved, and what's tested
 
-Proved, for any bars, repeats and endings once they've been read, in every key and across each
-change of key:
+Proved, for any bars, repeats and endings once they've been read, in every key, across each
+change of key and with any `--lowest`:
 - **Bars.** Every bar has exactly its number of beats. Each chord lasts for its share of the bar,
   and starts on the first beat of that share. Every downbeat starts a chord, and the chord never
   changes without starting.
@@ -103,6 +120,8 @@ change of key:
   passes come in order, and no bar is lost.
 - **Notes.** Every chorus has one note for each beat, and there's always a note that the rules
   allow. Each chord begins on one of its own notes, and a slash chord on its written bass note.
+- **Lowest note.** No note that's planned, or given to the track, is below the lowest one, once its
+  name has been read.
 - **Approaches.** Every approach note moves by a half step to its target on the next beat, even into
   the next chorus, and that target is a note of the chord there, or its written bass.
 - **Other jobs.** A note that's planned as a chord's root, 3rd or other degree is that note. A scale
@@ -110,8 +129,11 @@ change of key:
   whole step. It's never the root or a tone of the chord, and never contradicts the chord as it was
   read, as a B would under C7. It's never a major or minor third, as an E would be under C7sus4,
   unless the chord as it was read names that note.
-- **Variety.** No bar has the same pitches as in the chorus before, nor those pitches moved by the
-  step. They differ on its second beat, or its only one, though perhaps only by an octave.
+- **Variety.** With a lowest note up to Ab1, no bar has the same pitches as in the chorus before, nor
+  those pitches moved by the step. They differ on its second beat, or its only one, though perhaps
+  only by an octave. With a higher one, a bar still differs in both ways if any of its beats is
+  under a chord of three or more notes, and doesn't start a slash chord. In either case, the line
+  passes the check for a repeated chorus.
 - **Keys.** The first chorus is moved by `--transpose`, and the tune moves by `--step` after every K
   choruses, and at no other time. Every note but an approach fits its chord in your written key,
   once that's moved by your horn's interval. Each horn's interval is only tested, and so is that
@@ -120,16 +142,17 @@ change of key:
   than one sample from its true time. That proof stops at the mixer, and the samples in the file are
   only tested.
 - **Options.** One line is planned, from the chart that was read, with the seed, the number of
-  choruses, the horn and the keys that were given. The track and the listing are given that same
-  line, the track is given the tempo, and the listing's choruses the horn and the keys. What they
-  then write is only tested.
+  choruses, the horn, the keys and the lowest note that were given. The track and the listing are
+  given that same line, the track is given the tempo, and the listing's choruses the horn and the
+  keys. What they then write is only tested.
 
 The range, E1 to G3, is part of a pitch's type, so a note outside it can't exist. It's also proved
 that no text makes the reader's own code overflow, index out of range, or build a bar that its
 chords don't divide evenly.
 
-Checked as it runs: that the track fits in a WAV file, before anything is planned or saved. Outside
-the reader, an index or a sum that isn't proved safe is checked too, and would stop the command.
+Checked as it runs: that the track fits in a WAV file, before anything is planned or saved, and that
+no chorus is the one before, as it was or moved by the step, before the track is saved. Outside the
+reader, an index or a sum that isn't proved safe is checked too, and would stop the command.
 
 Only tested:
 - Which bars and repeats a chart's text means. Generated tunes are written out, and have to be
@@ -144,7 +167,11 @@ Only tested:
   are compared with a model, beat by beat.
 - Taste: the choice of scales, mostly stepwise motion, the mix of jobs, the long climbs and
   descents, how a chorus leads into a new key, and how much choruses differ, in one key or through
-  several.
+  several. With `--lowest C2`, the sample blues moves by step and meets new chords on their roots
+  within 3 in 100 of as often as it does without.
+- Which pitch a `--lowest` name means, and that E1 gives the listings that there were before.
+- That a bar of nothing but slash chords varies in every chorus, if any choice of octaves would do
+  that. Generated bars are compared with a search of all the choices.
 - How a moved chord is spelled. Generated charts are compared with a model in every key, and moved
   symbols have to read back as their chords.
 - That a run in one key makes the same track as the chart retyped there, if that has the same

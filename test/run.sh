@@ -81,6 +81,14 @@ expect_equal "$(grep -c '^ *[0-9]* *[1-4]  ' out)" 16000 notes
 expect_equal "$(wc -c < hour.wav)" $((44 + 2 * (16004 * 8820 + 88200))) bytes
 rm hour.wav
 
+# The same above C2, which leaves the plot's first eight columns empty.
+expect_exit 0 "$PROGRAM" tune --tempo 300 --choruses 1000 --step 5 --lowest C2 -o hour.wav
+expect_text out ' C2 '
+expect_equal "$(grep -c '^ *[0-9]* *[1-4]  ' out)" 16000 notes
+deep=$(awk '/^bar/ { e = index($0, "E1") } /^ *[0-9]* *[1-4]  / && substr($0, e, 8) ~ /o/' out | wc -l)
+expect_equal "$deep" 0 'notes below C2'
+rm hour.wav
+
 echo 'C | H7' > wrong
 expect_exit 1 "$PROGRAM" wrong
 expect_text err "line 1, column 5: 'H7' isn't a chord"
