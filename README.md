@@ -132,8 +132,9 @@ change of key and with any `--lowest`:
 - **Variety.** With a lowest note up to Ab1, no bar has the same pitches as in the chorus before, nor
   those pitches moved by the step. They differ on its second beat, or its only one, though perhaps
   only by an octave. With a higher one, a bar still differs in both ways if any of its beats is
-  under a chord of three or more notes, and doesn't start a slash chord. In either case, the line
-  passes the check for a repeated chorus.
+  under a chord of three or more notes, and doesn't start a slash chord. A slash bass, 9th, 11th or
+  13th doesn't count toward the three. In either case, the line passes the check for a repeated
+  chorus.
 - **Keys.** The first chorus is moved by `--transpose`, and the tune moves by `--step` after every K
   choruses, and at no other time. Every note but an approach fits its chord in your written key,
   once that's moved by your horn's interval. Each horn's interval is only tested, and so is that
