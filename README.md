@@ -111,8 +111,9 @@ out.
 
 ## What's proved, and what's tested
 
-Proved, for any bars, repeats and endings once they've been read, in every key, across each
-change of key and with any `--lowest`:
+The proofs begin once the chart has been read, so a "chord" here is the notes that its symbol was
+taken to mean. They hold for any bars, repeats and endings, in every key, across each change of key
+and with any `--lowest`:
 - **Bars.** Every bar has exactly its number of beats. Each chord lasts for its share of the bar,
   and starts on the first beat of that share. Every downbeat starts a chord, and the chord never
   changes without starting.
@@ -120,32 +121,33 @@ change of key and with any `--lowest`:
   passes come in order, and no bar is lost.
 - **Notes.** Every chorus has one note for each beat, and there's always a note that the rules
   allow. Each chord begins on one of its own notes, and a slash chord on its written bass note.
-- **Lowest note.** No note that's planned, or given to the track, is below the lowest one, once its
-  name has been read.
+- **Lowest note.** No note of the line is below the lowest one. Which pitch a name such as C2 means
+  is only tested.
 - **Approaches.** Every approach note moves by a half step to its target on the next beat, even into
   the next chorus, and that target is a note of the chord there, or its written bass.
 - **Other jobs.** A note that's planned as a chord's root, 3rd or other degree is that note. A scale
   step is in the scale that was chosen for its beat of the typed chart, and moves on by a half or
-  whole step. It's never the root or a tone of the chord, and never contradicts the chord as it was
-  read, as a B would under C7. It's never a major or minor third, as an E would be under C7sus4,
-  unless the chord as it was read names that note.
-- **Variety.** With a lowest note up to Ab1, no bar has the same pitches as in the chorus before, nor
-  those pitches moved by the step. They differ on its second beat, or its only one, though perhaps
-  only by an octave. With a higher one, a bar still differs in both ways if any of its beats is
-  under a chord of three or more notes, and doesn't start a slash chord. A slash bass, 9th, 11th or
-  13th doesn't count toward the three. In either case, the line passes the check for a repeated
-  chorus.
+  whole step. It's never the root or a tone of the chord.
+- **Clashes.** A scale step never contradicts a note of the chord, as a B would under C7. It's never
+  a major or minor third that the chord doesn't name, as an E would be under C7sus4. This doesn't
+  cover a slash bass or a fifth that's left out, so Db/B may get a C, and C7(no5) a G.
+- **Variety.** No bar has the same pitches as in the chorus before, nor those pitches moved by
+  `--step`. The difference may be just one note's octave. With `--lowest A1` or higher, this is only
+  proved of a bar that has a free beat: one that doesn't start a slash chord, and whose chord has
+  three or more notes, not counting a slash bass, 9th, 11th or 13th.
+- **Repeated choruses.** A tune is never refused for repeating a chorus if it has a free beat, or if
+  the lowest note is below A1. Any other tune may be, and with `--step` that can happen even though
+  it could have been varied.
 - **Keys.** The first chorus is moved by `--transpose`, and the tune moves by `--step` after every K
   choruses, and at no other time. Every note but an approach fits its chord in your written key,
   once that's moved by your horn's interval. Each horn's interval is only tested, and so is that
   the listing prints those chords.
 - **Time.** The bass plucks each planned note once, in order, after one bar's count-in, and less
-  than one sample from its true time. That proof stops at the mixer, and the samples in the file are
-  only tested.
-- **Options.** One line is planned, from the chart that was read, with the seed, the number of
-  choruses, the horn, the keys and the lowest note that were given. The track and the listing are
-  given that same line, the track is given the tempo, and the listing's choruses the horn and the
-  keys. What they then write is only tested.
+  than one sample from its true time. The sound that's then made, and its pitch, are only tested.
+- **Options.** The line is planned from your chart, with your seed, number of choruses, horn, keys
+  and lowest note. The track is made from that line at your tempo, and the listing from the same
+  line, for your horn and keys. What they then write is only tested, and so is that every chorus is
+  listed.
 
 The range, E1 to G3, is part of a pitch's type, so a note outside it can't exist. It's also proved
 that no text makes the reader's own code overflow, index out of range, or build a bar that its
@@ -170,7 +172,7 @@ Only tested:
   descents, how a chorus leads into a new key, and how much choruses differ, in one key or through
   several. With `--lowest C2`, the sample blues moves by step and meets new chords on their roots
   within 3 in 100 of as often as it does without.
-- Which pitch a `--lowest` name means, and that E1 gives the listings that there were before.
+- That `--lowest E1` gives the listings that there were before the option.
 - That a bar of nothing but slash chords varies in every chorus, if any choice of octaves would do
   that. Generated bars are compared with a search of all the choices.
 - How a moved chord is spelled. Generated charts are compared with a model in every key, and moved
