@@ -50,3 +50,40 @@ And one about reading charts:
 
 8. **A section's letter is played as a bar.** With `A` and `B` on lines of their own, as rehearsal
    marks, each adds a bar of that chord with no warning. README.md could say to write `# A`.
+
+## 2027-01-09, of c780714 (a second look, where the first didn't)
+
+**No bug found.**
+
+### What I tried
+- 2,000 generated charts on every horn and through the keys, against a model written from NOTES.md.
+  It checked how each moved chord and its notes are spelled, the headings, the words of each job and
+  its target, and that a beat's scale steps keep their degrees in every key.
+- Over 200 chord symbols, for 60 choruses each, reading off every chord note and scale step.
+- About 60 layouts of repeats, endings, meters, `%` and `/`, many of them split across lines.
+- A track at every tempo from 1 to 1000, for its length, header and peak. None clips: the highest
+  peak was 86% of full scale. The pitch of 432 beats, at tempos below 20 and from 208 to 500.
+- Leaps, repeated notes and repeated choruses in vamps, a pedal point, 200 choruses of the blues, and
+  one chorus of 14,400 beats, above three lowest notes. No leap was over an octave.
+- The release build, which gave the same blues as `stet build`. With it, odd paths and spellings of
+  options, closed streams, a chart that arrives slowly through a pipe, a limit on file size, a hard
+  link, and files that only begin like a WAV.
+- Ctrl-C, SIGTERM and SIGHUP during a save. The old track was kept, and the next save removed the
+  hidden file.
+
+### For the owner to decide
+Each of these plays with no warning, and could fairly be wanted:
+
+9. **Endings after a closed repeat are played one after the other.** `|: C | F :|`, then `|1. G7 :|`
+   and `|2. C6 |]` on the next two lines, plays C F C F G7 C6. Whoever typed that extra `:|` probably
+   meant C F G7 C F C6. It follows NOTES.md, as a repeat with nothing in it but its endings, but it
+   could be refused.
+10. **A pickup bar leaves one click to count in.** `1/4 G7 | 4/4 C | F | G7 | C` has a single click
+    before the bass, which can't give the tempo. NOTES.md says that the count-in has the first bar's
+    meter.
+11. **A meter that's written ahead of both endings only reaches the first.** With `|: C | F |`, `3/4`,
+    `|1. G7 :|` and `|2. C6 | F |]` on four lines, G7 has three beats, but C6 and F have four.
+    NOTES.md says so, but README.md calls the sign "the meter from here on".
+12. **A double flat or sharp is sometimes read as an alteration.** `Db | Bbb6 | Ab7` plays Bb with a
+    flat 6th, and so a root that's a half step above B double flat. `Bbb9` and `F##9` go the same
+    way, while `Bbb7` and `F##7` are refused.
