@@ -1,10 +1,7 @@
 # Notes
 
 ## Open questions
-- `--lowest` can leave a bar of slash chords just one way to be played. Should it repeat, or should a
-  chord leave its written bass? For now the bar repeats.
-- If that's true of the whole tune, as of `2/4 G/B Am/C` with `--lowest F2`, a second chorus would
-  break rule 6 or rule 13. For now the command refuses. Should it repeat the chorus instead?
+None.
 
 ## Rules that must always hold
 1. Every bar has exactly its number of beats, with one note on each.
