@@ -1,4 +1,5 @@
 import ./form
+import ./pitch { Letter }
 
 // Shows each beat as the chord that starts on it, or else as a dot.
 fn played(text: Str) -> Text {
@@ -253,6 +254,47 @@ test "a longer chart is too" (words: List<Word>) {
       break
     }
   }
+}
+
+// Lines that may be mistaken for a label, or for a line with a barline. L stands for a letter.
+table Line       | text: Str  | bars: Str | is_lone: Bool | has_barline: Bool {
+  letter         | "L"        | "L"       | true          | false
+  padded_letter  | " \tL \t"  | "L"       | true          | false
+  flat           | "Lb"       | "Lb"      | false         | false
+  minor          | "Lm"       | "Lm"      | false         | false
+  held           | "L /"      | "L"       | false         | false
+  two_chords     | "L L"      | "L"       | false         | false
+  after_meter    | "2/4 L"    | "L"       | false         | false
+  after_barline  | "| L"      | "L"       | false         | true
+  before_barline | "L |"      | "L"       | false         | true
+  repeated       | "|: L :|"  | "L L"     | false         | true
+  only_barline   | "|]"       | ""        | false         | true
+  comment        | " # L | L" | ""        | false         | false
+  blank          | ""         | ""        | false         | false
+}
+
+type Page = List<(Line, Letter)> where it.size <= 6
+
+test "a lone letter is refused if a later line has a barline, and is otherwise a bar" (page: Page) {
+  text = page
+    .map(((line, letter)) => line.text.replace("L", letter.name.upper_ascii()))
+    .join(each("\n", "\r\n", "\r"))
+  outcome = order(each("", "\u{feff}") + text)
+
+  var meant = List<Text>()
+  for at, (line, letter) in page {
+    name = letter.name.upper_ascii()
+    if line.is_lone and page[at + 1..].any(((later, _)) => later.has_barline) {
+      expect outcome.starts_with("{at + 1}:")
+      expect without_place(outcome)
+        == "this letter could be a label or a chord: write # {name} for a label, or | {name} | for a bar"
+      return
+    }
+
+    if line.bars != "" { meant.push(line.bars.replace("L", name)) }
+  }
+
+  expect outcome == if meant.is_empty() { "1:1 the chart has no chords" } else { meant.join(" ") }
 }
 
 // A tune as its writer means it. Writing one out gives a chart, and the beats that it should have.
