@@ -100,6 +100,10 @@ you name your horn.
     || and |]          Double barlines.
     # Blues in F       A line that starts with # is a comment.
 
+A line with nothing but one letter from A to G, apart from blanks, is refused if any later line has
+a barline outside a comment, since it could be a section's label. Write `# A` for a label, or
+`| A |` for a bar. Any other lone letter is a bar.
+
 Two barlines on one line with only blanks between them, or nothing, enclose an empty bar, which is
 refused. The one exception is a `:|`, `||` or `|]` that's followed by `|:` or by an ending's
 barline, as in `:| |:` and `:| |2.`. A count isn't a blank, so `:| x3 | F` is fine.

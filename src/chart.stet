@@ -1,9 +1,9 @@
 // Reads a chord chart. Whatever could be played in two ways is refused, with its line and column.
 must only panic explicitly
 
-import scan
+import scan { Scanner }
 import ./form { Bar, Count, Ending, Passes, Section, Slot }
-import ./tokens { Barline, Sign }
+import ./tokens { Barline, Sign, Token }
 
 // What's wrong with the sign that's being read.
 type Mistake { message: Text }
@@ -249,11 +249,29 @@ proof fn written_once(endings: [Ending], pass: Int) {
   }
 }
 
+// A letter that's alone on its line may be a section's label, if any barline comes after it.
+fn refuse_labels(all: [Token], scanner: Scanner) {
+  last_barline = all.find_last_where(token => token.sign is :barline(_)) else return
+  for at, token in all[..last_barline] {
+    :chord(chord) = token.sign else continue
+    is_alone = (at == 0 or all[at - 1].sign is :line_end) and all[at + 1].sign is :line_end
+    if is_alone and chord.symbol.size == 1 {
+      fail scanner.error_at(
+        token.offset,
+        "this letter could be a label or a chord: write # {chord.symbol} for a label, or | {chord.symbol} | for a bar",
+      )
+    }
+  }
+}
+
 pub fn parse(typed: Str) -> List<Section> {
   text = tokens.with_plain_line_ends(typed)
   scanner = scan.new(text)
+  all = tokens.read(text)
+  refuse_labels(all, scanner)
+
   var reader = ChartReader {}
-  for token in tokens.read(text) {
+  for token in all {
     reader.read(token.sign) catch e { fail scanner.error_at(token.offset, e.message) }
   }
 

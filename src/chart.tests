@@ -325,7 +325,9 @@ fn Writer.phrase(edit self, phrase: Phrase) -> List<Text> {
   var beats = List<Text>()
   for at, bar in phrase {
     if at > 0 {
-      @text.add(if bar.ends_line { "\n" } else { "| " })
+      // A lone letter needs a barline, or it would be refused as a label.
+      is_lone = @text.lines().last()?.trim() is some("C" | "D" | "E" | "F")
+      @text.add(if not bar.ends_line { "| " } else if is_lone { "|\n" } else { "\n" })
     }
 
     @bar(bar)
