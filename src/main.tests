@@ -686,6 +686,19 @@ test "a letter is a bar if it's between barlines, or if none comes after it" wit
   })
 }
 
+test "a :| too many before the endings is refused, and nothing is saved" with scenarios {
+  with_tool(() => {
+    (input, place) = each(
+      ("|: C | F :|1. G7 :|2. C6 |]\n", "line 1, column 12"),
+      ("|: C | F :|\n|1. G7 :|\n|2. C6 |]\n", "line 2, column 2"),
+    )
+    expect_refused(
+      input,
+      "{place}: this repeat has no bar before its first ending: look for an extra :| or |:",
+    )
+  })
+}
+
 test "a reader that goes away ends the tool with 141" with scenarios {
   with_tool(() => {
     process = start_command("tune")
