@@ -29,6 +29,8 @@ pub type Section {
   pub readonly times: Count,
   pub readonly endings: List<Ending>,
 }
+  // Every pass has a bar before its ending, so no two endings are played in a row.
+  claim @body.size > 0
   claim @endings.is_empty() or take_turns(@endings, @times)
 
 // Each pass has exactly one ending, and each ending has bars, and is only for passes that are
@@ -45,6 +47,7 @@ pub spec fn is_written_for(ending: Ending, pass: Int) -> Bool {
 }
 
 pub fn Section.new(take body: List<Bar>, times: Count, take endings: List<Ending> = []) -> Section {
+  proved require body.size > 0
   proved require endings.is_empty() or take_turns(endings, times)
 
   Section { body, times, endings }
