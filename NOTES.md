@@ -50,6 +50,7 @@ None.
   it's an empty one.
 - A line may end with LF, CR LF, CR or any other of Unicode's line ends.
 - A `:|` with no `|:` goes back to the top, or to the end of the last repeat. Repeats don't nest.
+- A repeat with no bar of its own before its first ending is refused, as in `|: C :|1. F :|2. G`.
 - The last ending runs to the next `||`, `|]` or `|:`, or to the end. Every chorus takes every
   repeat and ending.
 - An ending takes its meter, and what `%` and `/` refer to, from the bar before the first ending.

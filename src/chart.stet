@@ -101,7 +101,7 @@ type ChartReader {
   before_endings: Bar? = none,
   gap: Gap? = none,
 }
-  claim if @place is :in_ending { @endings.size > 0 }
+  claim if @place is :in_ending | :between_endings { @body.size > 0 and @endings.size > 0 }
 
 fn ChartReader.read(edit self, take sign: Sign) {
   match sign {
@@ -175,7 +175,13 @@ fn ChartReader.start_ending(edit self, take passes: Passes) {
   }
 
   match @place {
-    :in_plain_bars | :in_repeat => @before_endings = @bar.previous
+    :in_plain_bars | :in_repeat => {
+      if @body.is_empty() {
+        fail mistake("this repeat has no bar before its first ending: look for an extra :| or |:")
+      }
+
+      @before_endings = @bar.previous
+    }
     :in_ending => fail mistake("the ending before this one needs a :|")
     // A later ending follows the bar that's played before it, and not the one that's written there.
     :between_endings => @bar.previous = @before_endings

@@ -112,6 +112,12 @@ test "endings that can't be followed are refused" {
   expect order("A |1. B :| x3 2. C") == "1:9 the endings' numbers already say how often to repeat"
 }
 
+test "a repeat needs a bar of its own before its first ending" {
+  start = each("|", "|: ", "A |: ", "A :|", "A :| x3 |", "A :|: ", "A |1. B :|2. C ||", "3/4 |")
+  expect order("{start}1. D :|2. E")
+    == "1:{start.size + 1} this repeat has no bar before its first ending: look for an extra :| or |:"
+}
+
 // Each way to write a barline, and the parts that it can play in the one exception to the rule.
 table Spelling      | text: Str | may_come_first: Bool | may_come_second: Bool {
   plain             | "|"       | false                | false

@@ -125,7 +125,8 @@ fn mark(strokes: [List<F64>], sound: [F64], marks: [(F64, Str)]) -> Text {
 test "the count-in is a bar in the meter of the first bar that's played" {
   expect drums("3/4 C", 1, 120, swing: 67) == "K k k C chs c"
   expect drums("5/4 C | 2/4 F", 1, 120, swing: 67) == "K k k k k C chs c chs c c c"
-  expect drums("|: 2. 4/4 C :|1. 1/4 F :|3. 2/4 G", 1, 120, swing: 67) == "K C c chs c chs c c"
+  expect drums("|: 1/4 A |2. 4/4 C :|1. F :|3. 2/4 G", 1, 120, swing: 67)
+    == "K C c c c chs c chs c c c"
 }
 
 test "a louder cymbal marks the top of every chorus, and not a repeat" {
