@@ -699,6 +699,76 @@ test "a :| too many before the endings is refused, and nothing is saved" with sc
   })
 }
 
+test "a meter ahead of the endings reaches both of them" with scenarios {
+  with_tool(() => {
+    input = "|: C | F |\n3/4\n|1. G7 :|\n|2. C6 | F |]\n"
+    expect run_command("-c 1", input).stdout == """
+      1 chorus of 7 bars at tempo 120, with seed 1
+
+      Chorus 1 of 1
+      bar beat  chord  note  E1          E2          E3    job
+        1    1  C      C2    .       o   .           .     root of C
+             2         D2    .         o .           .     scale step (2nd) up to E2
+             3         E2    .           o           .     3rd of C
+             4         Gb2   .           . o         .     half-step approach down to F2, the root of F
+        2    1  F      F2    .           .o          .     root of F
+             2         C2    .       o   .           .     5th of F
+             3         B1    .      o    .           .     scale step (sharp 4th) down to A1
+             4         A1    .    o      .           .     3rd of F, stepping down to G1, the root of G7
+        3    1  G7     G1    .  o        .           .     root of G7
+             2         A#1   .     o     .           .     half-step approach up to B1, the 3rd of G7
+             3         B1    .      o    .           .     3rd of G7, stepping up to C2, the root of C
+          (repeat from bar 1)
+        1    1  C      C2    .       o   .           .     root of C
+             2         A1    .    o      .           .     scale step (6th) up to B1
+             3         B1    .      o    .           .     scale step (major 7th) up to C2
+             4         C2    .       o   .           .     root of C
+        2    1  F      F2    .           .o          .     root of F
+             2         E2    .           o           .     scale step (major 7th) down to D2
+             3         D2    .         o .           .     scale step (6th) down to Db2
+             4         Db2   .        o  .           .     half-step approach down to C2, the root of C6
+          (skip to the ending at bar 4)
+        4    1  C6     C2    .       o   .           .     root of C6
+             2         G2    .           .  o        .     5th of C6
+             3         E2    .           o           .     3rd of C6, stepping up to F2, the root of F
+        5    1  F      F2    .           .o          .     root of F
+             2         G2    .           .  o        .     scale step (2nd) down to F2
+             3         F2    .           .o          .     root of F, left to ring
+
+      """
+  })
+}
+
+test "a meter after an ending's number doesn't reach the next ending" with scenarios {
+  with_tool(() => {
+    input = "|: C |1. 3/4 G7 :|2. C6 |]\n"
+    expect run_command("-c 1", input).stdout == """
+      1 chorus of 4 bars at tempo 120, with seed 1
+
+      Chorus 1 of 1
+      bar beat  chord  note  E1          E2          E3    job
+        1    1  C      C2    .       o   .           .     root of C
+             2         B1    .      o    .           .     scale step (major 7th) down to A1
+             3         A1    .    o      .           .     scale step (6th) down to Ab1
+             4         Ab1   .   o       .           .     half-step approach down to G1, the root of G7
+        2    1  G7     G1    .  o        .           .     root of G7
+             2         A1    .    o      .           .     scale step (2nd) up to B1
+             3         B1    .      o    .           .     3rd of G7, stepping up to C2, the root of C
+          (repeat from bar 1)
+        1    1  C      C2    .       o   .           .     root of C
+             2         Ab1   .   o       .           .     half-step approach down to G1, the 5th of C
+             3         G1    .  o        .           .     5th of C
+             4         B1    .      o    .           .     half-step approach up to C2, the root of C6
+          (skip to the ending at bar 3)
+        3    1  C6     C2    .       o   .           .     root of C6
+             2         A1    .    o      .           .     6th of C6
+             3         B1    .      o    .           .     scale step (major 7th) up to C2
+             4         C2    .       o   .           .     root of C6, left to ring
+
+      """
+  })
+}
+
 test "a reader that goes away ends the tool with 141" with scenarios {
   with_tool(() => {
     process = start_command("tune")
