@@ -318,8 +318,18 @@ type Signs = List<Symbol?> where 1 <= it.size <= 4  // A none is a slash.
 type Symbol = c | d | e | f
 
 // Each of these has a pass of its own, and `extra_passes` picks among them for any further ones.
-data EarlyEndings { phrases: List<Phrase>, extra_passes: List<Few> }
+data EarlyEndings { phrases: List<Phrase>, extra_passes: List<Few>, meter_ahead: (Few, Lead)? }
   where 1 <= phrases.size <= 3 and extra_passes.size <= 3
+
+// The ways to write a meter, M, between the last shared bar and the first ending's number.
+table Lead      | text: Str {
+  own_line      | "|\nM\n|"
+  after_barline | "| M "
+  ends_line     | "| M\n|"
+  starts_line   | "|\nM |"
+  no_barline    | "|\nM "
+  after_double  | "|| M |"
+}
 
 data Share { symbol: Symbol, is_struck: Bool }
 
@@ -395,11 +405,17 @@ fn Writer.part(edit self, part: Part) -> List<Text> {
 fn Writer.endings(edit self, early: EarlyEndings, last: Phrase) -> List<List<Text>> {
   count = early.phrases.size
   turns = early.extra_passes.map(pick => pick % count) + List.filled_by(count, at => at) + [count]
+  var lead = "|"
+  if early.meter_ahead is some((meter, way)) {
+    @meter = meter
+    lead = way.text.replace("M", "{meter}/4")
+  }
+
   body_end = copy self
   var written = List<List<Text>>()
   for at, phrase in early.phrases + [last] {
     passes = List.filled_by(turns.size, pass => pass + 1).filter(pass => turns[pass - 1] == at)
-    @text.add("{if at == 0 { "|" } else { ":|" }}{passes.map(pass => "{pass}").join(",")}. ")
+    @text.add("{if at == 0 { lead } else { ":|" }}{passes.map(pass => "{pass}").join(",")}. ")
     @meter = body_end.meter
     @shares = body_end.shares
     written.push(@phrase(phrase))
