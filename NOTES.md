@@ -20,6 +20,7 @@ None.
 13. No track has a note below the lowest that I asked for.
 14. Without `--lowest`, or with `--lowest E1`, the listing and the track are the same as before there
     was such an option, and come as quickly.
+15. Repeats, endings and meters are played as I wrote them, or the chart is refused.
 
 ## Other rules
 - A slash chord always begins on its bass note. Other chords usually begin on the root, and
@@ -50,10 +51,12 @@ None.
   it's an empty one.
 - A line may end with LF, CR LF, CR or any other of Unicode's line ends.
 - A `:|` with no `|:` goes back to the top, or to the end of the last repeat. Repeats don't nest.
-- A repeat with no bar of its own before its first ending is refused, as in `|: C :|1. F :|2. G`.
 - The last ending runs to the next `||`, `|]` or `|:`, or to the end. Every chorus takes every
   repeat and ending.
-- An ending takes its meter, and what `%` and `/` refer to, from the bar before the first ending.
+- An ending takes what `%` and `/` refer to from the last shared bar, and its meter too, unless one
+  is written ahead of the first ending's number.
+- The first ending may have a meter on both sides of its number, as in `| 3/4 1. 2/4 G7`. A meter
+  just before a later ending's number is that ending's own.
 - A change of octave is enough to vary a bar. A short tune may repeat an earlier chorus, though not
   the one just before.
 - The listing numbers bars as they're written, so a repeated bar keeps its number.

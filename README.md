@@ -104,6 +104,10 @@ A line with nothing but one letter from A to G, apart from blanks, is refused if
 a barline outside a comment, since it could be a section's label. Write `# A` for a label, or
 `| A |` for a bar. Any other lone letter is a bar.
 
+A repeat needs a bar of its own before its first ending. A meter that's written after the last shared
+bar and before the first ending's number, as in `| 3/4 1. G7`, holds for every ending and from there
+on. One after a number, as in `|1. 3/4 G7`, doesn't reach the next ending.
+
 Two barlines on one line with only blanks between them, or nothing, enclose an empty bar, which is
 refused. The one exception is a `:|`, `||` or `|]` that's followed by `|:` or by an ending's
 barline, as in `:| |:` and `:| |2.`. A count isn't a blank, so `:| x3 | F` is fine.

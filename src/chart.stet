@@ -10,10 +10,16 @@ type Mistake { message: Text }
 
 fn mistake(message: Str) -> Mistake { Mistake { message } }
 
+// What a bar follows on from.
+data Lead {
+  bar: Bar? = none,  // which % and / refer to
+  meter: Count = 4,  // which holds unless the bar has its own
+}
+
 // Gathers the signs between two barlines into a bar.
 type BarReader {
   count: Size = 0,
-  previous: Bar? = none,  // the bar that this one takes its meter from, and that % and / refer to
+  lead: Lead = Lead {},
   meter: Count? = none,
   slots: List<Slot> = [],
   is_copy: Bool = false,
@@ -39,14 +45,14 @@ fn BarReader.add(edit self, take slot: Slot) {
 }
 
 fn BarReader.hold(edit self) {
-  before = @slots.last() else @previous?.slots.last()
+  before = @slots.last() else @lead.bar?.slots.last()
   held = before else fail mistake("there's no chord before this / to hold")
   @add(Slot { chord: held.chord, is_held: true })
 }
 
 fn BarReader.copy_previous(edit self) {
   if not @is_empty() { fail mistake(copy_is_alone) }
-  previous = @previous else fail mistake("there's no bar before this % to copy")
+  previous = @lead.bar else fail mistake("there's no bar before this % to copy")
   @slots = previous.slots
   @is_copy = true
 }
@@ -54,7 +60,7 @@ fn BarReader.copy_previous(edit self) {
 // Returns none if no chord has been read since the last bar.
 fn BarReader.finish(edit self) -> Bar? {
   if @is_empty() { return none }
-  meter = @meter else @previous?.meter else 4
+  meter = @meter else @lead.meter
   if meter % @slots.size != 0 {
     fail mistake(
       "this bar's {meter.with_noun("beat", "beats")} can't be split evenly in {@slots.size}: write a chord or a / for each beat"
@@ -63,7 +69,7 @@ fn BarReader.finish(edit self) -> Bar? {
 
   number = Size.of(@count + 1) else panic("a chart has fewer bars than bytes")
   bar = Bar { number, meter, slots: @slots }
-  self = BarReader { count: number, previous: bar }
+  self = BarReader { count: number, lead: Lead { bar, meter } }
   bar
 }
 
@@ -98,7 +104,7 @@ type ChartReader {
   body: List<Bar> = [],  // of the section that's being read
   endings: List<Ending> = [],
   sections: List<Section> = [],
-  before_endings: Bar? = none,
+  before_endings: Lead = Lead {},
   gap: Gap? = none,
 }
   claim if @place is :in_ending | :between_endings { @body.size > 0 and @endings.size > 0 }
@@ -180,11 +186,13 @@ fn ChartReader.start_ending(edit self, take passes: Passes) {
         fail mistake("this repeat has no bar before its first ending: look for an extra :| or |:")
       }
 
-      @before_endings = @bar.previous
+      // A meter that's ahead of the first ending's number is for every ending.
+      if @bar.meter.take() is some(meter) { @bar.lead.meter = meter }
+      @before_endings = @bar.lead
     }
     :in_ending => fail mistake("the ending before this one needs a :|")
     // A later ending follows the bar that's played before it, and not the one that's written there.
-    :between_endings => @bar.previous = @before_endings
+    :between_endings => @bar.lead = @before_endings
   }
 
   @endings.push(Ending { passes, bars: [] })

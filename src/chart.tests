@@ -88,6 +88,11 @@ test "each ending follows on from the bar before the endings" {
   expect played("|: C |1. 2/4 G :|2. % | F") == "C . . . | G . | C . . . | C . . . | F . . ."
 }
 
+test "a meter ahead of the first ending holds for every ending that has none of its own" {
+  expect played("|: 1/4 C | 3/4 1. 2/4 G :|2. % | F") == "C | G . | C | C . . | F . ."
+  expect played("|: 1/4 C | 3/4 1. G :| 2/4 2. A :|3. F") == "C | G . . | C | A . | C | F . ."
+}
+
 test "a repeat that can't be followed is refused" {
   expect order("|: A | B\n") == "1:9 a repeat was opened with |: and never closed with :|"
   expect order("|: A |: B :| :|") == "1:6 a repeat can't start inside another"
@@ -318,11 +323,11 @@ type Signs = List<Symbol?> where 1 <= it.size <= 4  // A none is a slash.
 type Symbol = c | d | e | f
 
 // Each of these has a pass of its own, and `extra_passes` picks among them for any further ones.
-data EarlyEndings { phrases: List<Phrase>, extra_passes: List<Few>, meter_ahead: (Few, Lead)? }
+data EarlyEndings { phrases: List<Phrase>, extra_passes: List<Few>, meter_ahead: (Few, Layout)? }
   where 1 <= phrases.size <= 3 and extra_passes.size <= 3
 
 // The ways to write a meter, M, between the last shared bar and the first ending's number.
-table Lead      | text: Str {
+table Layout    | text: Str {
   own_line      | "|\nM\n|"
   after_barline | "| M "
   ends_line     | "| M\n|"
