@@ -26,6 +26,12 @@ test "the chords around it settle the open notes" {
   expect first_scale("C/Bb | G") == "C D E F G A Bb"
 }
 
+test "a written bass that's one 7th leaves the other out of the scale" {
+  expect first_scale("Db/B | Gb/Bb | Ab7") == "Db Eb F Gb Ab Bb Cb"
+  expect first_scale("Am/Ab | Am/G") == "A B C D E F# G#"
+  expect first_scale("C+/B | F") == "C D E F# G#"
+}
+
 test "a modal tune's long chords keep their own scales" {
   expect first_scale("|: Dm7 :| x8 |: Ebm7 :| x8") == "D E F G A B C"
   expect first_scale("|: Ebm7 :| x8 |: Dm7 :| x8") == "Eb F Gb Ab Bb C Db"
