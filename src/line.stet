@@ -409,6 +409,28 @@ pub proof fn fits_what_is_read(
   }
 }
 
+// Where the written bass is one of a chord's two 7ths, no scale step sounds as the other, in any
+// key. This goes by pitches, so `bass` is the written bass in any octave and any spelling.
+pub proof fn never_fights_the_bass(
+  beats: [Beat],
+  chorus_count: Count,
+  seed: Int,
+  keys: Keys,
+  floor: Floor,
+  index: Size,
+  at: Size,
+  bass: Int,
+) {
+  require index < chorus_count and at < beats.size and note.is_written_bass(beats[at].chord, bass)
+  claim if plan(beats, chorus_count, seed, keys, floor) returns choruses
+      and choruses[index][at].job is :scale_step(_) {
+    root = beats[at].chord.root
+    step = choruses[index][at].pitch - keys.sounding(index)
+    not (note.is_degree(bass, root, :flat_seven) and note.is_degree(step, root, :seven))
+      and not (note.is_degree(bass, root, :seven) and note.is_degree(step, root, :flat_seven))
+  }
+}
+
 pub fn chorus_after(choruses: [List<Note>], index: Size) -> [Note] {
   // The claims above lean on this, and would say little if it were empty too soon.
   claim if choruses.get(index + 1) is some(next) { result == next } else { result.is_empty() }

@@ -16,12 +16,17 @@ pub type Context { pub readonly beat: Beat, pub readonly steps: List<Degree> }
 // A step is never one of the chord's own notes, and never contradicts its symbol, as a major 7th
 // would under C7. Either the symbol names it, or it has no note of that letter. And it's only a
 // major or minor third if the symbol names it, since a chord that has no third means to have none.
+// Over a bass that sounds as the flat or the major 7th, it's never the other.
 pub spec fn suits(chord: Chord, step: Degree) -> Bool {
   step.half_steps != 0
     and (every tone in chord.tones { tone.half_steps != step.half_steps })
     and (chord.colors.has(step)
       or every written in chord.tones + chord.colors { written.letters != step.letters })
     and (chord.colors.has(step) or step.half_steps is not 3 | 4)
+    and ((chord.bottom().class() - chord.root.class()).floor_mod(12), step.half_steps) is not (
+      10,
+      11,
+    ) | (11, 10)
 }
 
 pub fn Context.step_of(self, class: PitchClass) -> Degree? {

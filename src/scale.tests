@@ -1,5 +1,6 @@
 import ./chart
 import ./form
+import ./samples { Change, Key, Quality }
 
 // Spells the whole scale of the chart's first chord.
 fn first_scale(text: Str) -> Text {
@@ -183,6 +184,39 @@ type Meters = List<Meter> where 1 <= it.size <= 3
 
 fn steps_in(text: Str) -> List<List<Degree>> {
   contexts(form.beats(chart.parse(text))).map(context => context.steps)
+}
+
+const enharmonics = [
+  ("C#", "Db"),
+  ("D#", "Eb"),
+  ("E", "Fb"),
+  ("E#", "F"),
+  ("F#", "Gb"),
+  ("G#", "Ab"),
+  ("A#", "Bb"),
+  ("B", "Cb"),
+  ("B#", "C"),
+]
+
+test "both spellings of a bass give the same scales, under any chord and beside any other" (
+  root: Key,
+  next: Change,
+) {
+  for quality in Quality.all {
+    for (sharp, flat) in enharmonics {
+      chord = "{root.text()}{quality.suffix}"
+      expect steps_in("{chord}/{sharp} | {next.symbol()}")
+        == steps_in("{chord}/{flat} | {next.symbol()}")
+    }
+  }
+}
+
+test "a bass that settles a note may change its spelling, and still be the same chord" {
+  (one, other) = each(("Db/B", "Db/Cb"), ("Am/Ab", "Am/G#"), ("D/Ab", "D/G#"), ("C/G#", "C/Ab"))
+  before = each("Am7", "Ebm7", "G7")
+  after = each("Dm7", "Bmaj7", "E7")
+  expect steps_in("{before} | {one} | {other} | {after} | F5 | Bb5")
+    == steps_in("{before} | {other} | {other} | {after} | F5 | Bb5")
 }
 
 // Whether the chord on that beat goes on unbroken into four bars that have no other chord.
