@@ -21,13 +21,17 @@ None.
 14. Without `--lowest`, or with `--lowest E1`, the listing and the track are the same as before there
     was such an option, and come as quickly.
 15. Repeats, endings and meters are played as I wrote them, or the chart is refused.
+16. No scale step contradicts a written bass that's the chord's 7th, however I spell it.
 
 ## Other rules
 - A slash chord always begins on its bass note. Other chords usually begin on the root, and
   otherwise on another of their notes. Ninths and above are only passed through.
 - A chord that's held over a barline begins again there, so every downbeat is a chord note.
 - The chords on either side, long ones included, settle the scale notes that a symbol leaves open.
-- But a chord that fills four or more whole bars in a row, as they're played within one chorus,
+- A slash bass settles such a note ahead of them, by its sound, so Db/B has the scale of Db/Cb. Over
+  a bass that's the flat or major 7th, the other 7th is no scale step, so C+/B has no Bb. It's still
+  played where it's a note of the chord, as in C7/B.
+- A chord that fills four or more whole bars in a row, as they're played within one chorus,
   takes the scale that it would have alone in a chart. That goes for its whole stretch, with any
   part of a bar at either end. Another spelling, such as D-7 after Dm7, carries the stretch on, and
   another bass note or extension breaks it.

@@ -137,8 +137,9 @@ and with any `--lowest`:
   step is in the scale that was chosen for its beat of the typed chart, and moves on by a half or
   whole step. It's never the root or a tone of the chord.
 - **Clashes.** A scale step never contradicts a note of the chord, as a B would under C7. It's never
-  a major or minor third that the chord doesn't name, as an E would be under C7sus4. This doesn't
-  cover a slash bass or a fifth that's left out, so Db/B may get a C, and C7(no5) a G.
+  a major or minor third that the chord doesn't name, as an E would be under C7sus4. Over a written
+  bass that sounds as the flat or major 7th, it's never the other 7th, as a C would be under Db/B.
+  This doesn't cover any other slash bass, or a fifth that's left out, so C7(no5) may get a G.
 - **Variety.** No bar has the same pitches as in the chorus before, nor those pitches moved by
   `--step`. The difference may be just one note's octave. With `--lowest A1` or higher, this is only
   proved of a bar that has a free beat: one that doesn't start a slash chord, and whose chord has
@@ -174,6 +175,7 @@ Only tested:
   trust, and the tests compare them with notes that are written out by hand. Each kind of chord is
   tried with every two alterations, to see that the bass heeds all of them, and that a sus or no3
   chord is given no third that it doesn't spell.
+- That both spellings of a slash bass give the same scale, on generated roots and neighbors.
 - That a chord of four or more whole bars has the scale that it would have alone. Generated charts
   are compared with a model, beat by beat.
 - Taste: the choice of scales, mostly stepwise motion, the mix of jobs, the long climbs and

@@ -73,6 +73,9 @@ pub proof fn moves_with_chord(typed: Beat, moved: Beat, key: PitchClass, pitch: 
   claim is_written_bass(moved.chord, pitch) == is_written_bass(typed.chord, lower)
   claim belongs_to(moved.chord, pitch) == belongs_to(typed.chord, lower)
   claim begins_well(moved, pitch) == begins_well(typed, lower)
+  claim every step: Degree {
+    scale.suits(moved.chord, step) == scale.suits(typed.chord, step)
+  }
 
   // The root needs no help, and a written bass moves as it does.
   moves_with_name(typed.chord.bottom(), moved.chord.bottom(), key, pitch, lower, :root)

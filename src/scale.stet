@@ -56,10 +56,11 @@ fn steps_by_beat(beats: [Beat]) -> List<List<Degree>> {
   var changes = List<Chord>(), change_of_beat = List<Int>()
   for beat in beats {
     invariant every done, change in change_of_beat {
-      0 <= change < changes.size and changes[change] == beats[done].chord
+      0 <= change < changes.size and has_same_notes(changes[change], beats[done].chord)
     }
 
-    if changes.last() != beat.chord { changes.push(beat.chord) }
+    chord = with_bass_respelled(beat.chord)
+    if changes.last() != chord { changes.push(chord) }
     change_of_beat.push(changes.size - 1)
   }
 
@@ -72,6 +73,31 @@ fn steps_by_beat(beats: [Beat]) -> List<List<Degree>> {
   })
 
   change_of_beat.map(change => scales[change])
+}
+
+spec fn has_same_notes(one: Chord, other: Chord) -> Bool {
+  one.root == other.root
+    and one.tones == other.tones
+    and one.colors == other.colors
+    and one.bottom().class() == other.bottom().class()
+}
+
+// A bass that sounds as a note that the symbol leaves open is spelled as that note, so that it
+// settles it. Db/B then has the scale of Db/Cb, and the two in a row are one chord.
+fn with_bass_respelled(chord: Chord) -> Chord {
+  claim has_same_notes(result, chord)
+
+  bass = chord.bass else return chord
+  written = chord.tones + chord.colors
+  for choices in open_choices(written) {
+    if choices.size < 2 or written.any(degree => degree.letters == choices[0].letters) { continue }
+    for step in choices {
+      name = chord.root.above(step)
+      if name.class() == bass.class() { return chord.renamed(chord.root, name) }
+    }
+  }
+
+  chord
 }
 
 // Says of each beat whether it's in a long stretch of one chord, however that's spelled.
@@ -123,7 +149,16 @@ fn passing_steps(chord: Chord, hints: [Name]) -> List<Degree> {
     steps.push(hinted.first() else usual)
   }
 
-  steps.filter(step => chord.degree_of(chord.root.class_above(step)) is none)
+  steps.filter(
+    step => chord.degree_of(chord.root.class_above(step)) is none and not fights_bass(chord, step)
+  )
+}
+
+// Whether the step is one 7th, and the written bass is the other.
+fn fights_bass(chord: Chord, step: Degree) -> Bool {
+  if step is not :flat_seven | :seven { return false }
+  other: Degree = if step is :seven { :flat_seven } else { :seven }
+  chord.bass?.class() == chord.root.class_above(other)
 }
 
 // What each step from the 2nd to the 7th may be, if the symbol doesn't say. The usual one is first.
