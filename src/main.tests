@@ -798,6 +798,34 @@ test "a written bass counts by its sound, and is listed as it was typed" with sc
   })
 }
 
+test "a double flat or sharp is refused and quoted, and nothing is saved" with scenarios {
+  with_tool(() => {
+    symbol = each("Bbb6", "Bbb9", "F##9", "B♭♭6", "F♯#9")
+    expect_refused("Db | {symbol} | Ab7\n", "line 1, column 6: '{symbol}' isn't a chord")
+  })
+}
+
+test "a moved symbol takes brackets where it would have a double flat" with scenarios {
+  with_tool(() => {
+    input = "F#b9 | B7\n"
+    expect run_command("-c 1 --transpose 4", input).stdout == """
+      1 chorus of 2 bars at tempo 120, with seed 1
+
+      Chorus 1 of 1, up 4 half steps
+      bar beat  chord   note  E1          E2          E3    job
+        1    1  Bb(b9)  Bb2   .           .     o     .     root of Bb(b9)
+             2          F2    .           .o          .     5th of Bb(b9)
+             3          D2    .         o .           .     3rd of Bb(b9)
+             4          Bb1   .     o     .           .     root of Bb(b9)
+        2    1  Eb7     Eb2   .          o.           .     root of Eb7
+             2          D2    .         o .           .     half-step approach down to Db2, the flat 7th of Eb7
+             3          Db2   .        o  .           .     flat 7th of Eb7
+             4          Eb2   .          o.           .     root of Eb7, left to ring
+
+      """
+  })
+}
+
 test "a reader that goes away ends the tool with 141" with scenarios {
   with_tool(() => {
     process = start_command("tune")
