@@ -116,6 +116,36 @@ test "a flat after the letter belongs to the root" {
   expect spelled("C(b5)") == "C E Gb"
 }
 
+test "a symbol is read with every sign that its letter seems to have, or it's refused" {
+  signs = ["", "b", "#", "♭", "♯"]
+  var misread = List<Text>()
+  for letter in Letter.all {
+    name = letter.name.upper_ascii()
+    for first in signs {
+      for second in signs {
+        for number in ["", "4", "5", "6", "6/9", "7", "9", "11", "13", "m7", "9/E"] {
+          symbol = "{name}{first}{second}{number}"
+          chord = parse(symbol) else continue
+
+          // A player takes a whole run of flats, or of sharps, as the letter's.
+          after = symbol[1..].replace("♭", "b").replace("♯", "#")
+          flats = after.bytes.skip(0, "b")
+          sharps = after.bytes.skip(0, "#")
+          if chord.root.accidental.half_steps != sharps - flats { misread.push(symbol) }
+        }
+      }
+    }
+  }
+
+  expect misread == []
+}
+
+test "an alteration may follow the other sign, or a bracket" {
+  expect spelled(each("Bb(b9)", "B♭(♭9)")) == "Bb D F +Cb"
+  expect spelled("Bb#11") == "Bb D F +E"
+  expect spelled("F#b9") == "F# A# C# +G"
+}
+
 test "a slash names the bass note, except in 6/9" {
   expect spelled("C/E") == "C E G /E"
   expect spelled("Dm7/Ab") == "D F A C /Ab"
