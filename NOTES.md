@@ -22,6 +22,7 @@ None.
     was such an option, and come as quickly.
 15. Repeats, endings and meters are played as I wrote them, or the chart is refused.
 16. No scale step contradicts a written bass that's the chord's 7th, however I spell it.
+17. Every symbol that a listing shows can be typed back in, and means the same chord.
 
 ## Other rules
 - A slash chord always begins on its bass note. Other chords usually begin on the root, and
@@ -93,8 +94,8 @@ None.
   On a tie, it's the flatter. Then a root or bass that's Cb, Fb, E#, B#, a double or a triple takes
   its simpler name, so Cb is B and E## is F#. A slash bass, a 9th, an 11th and a 13th aren't counted.
 - A moved root or bass is written with b or #, even if it was typed with ♭ or ♯.
-- The rest of a symbol stays as typed, in brackets if the command would misread it. So Bb#11/D up 2
-  is C(#11)/E, and up 5 is Eb#11/G.
+- The rest of a symbol stays as typed, in brackets if the command would misread or refuse it. So
+  Bb#11/D up 2 is C(#11)/E, and up 5 is Eb#11/G. F#b9 up 4 is Bb(b9).
 - Notes are named under the chord as it's listed. A horn's names have no octave, and `sounds` names
   the black keys as flats.
 

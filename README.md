@@ -114,7 +114,8 @@ barline, as in `:| |:` and `:| |2.`. A count isn't a blank, so `:| x3 | F` is fi
 
 Chords are written the usual ways, such as `Bb`, `F#m7`, `C-7`, `Ebmaj7`, `CΔ`, `Am7b5`, `Aø`,
 `Bdim7`, `C+`, `G7sus4`, `C6/9`, `Cm(maj7)`, `D7(b9,#11)`, `G7alt` and `C/E`. A fake book's `Gsus9`,
-`C6-9`, `Cmi(ma7)`, `Cm9(maj7)` and `CMadd9` are read too. D.C., D.S. and codas have to be written
+`C6-9`, `Cmi(ma7)`, `Cm9(maj7)` and `CMadd9` are read too. A letter with two flats or two sharps
+after it is refused, so for `Bbb6` write `A6` or `Bb(b6)`. D.C., D.S. and codas have to be written
 out.
 
 ## What's proved, and what's tested

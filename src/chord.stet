@@ -26,8 +26,14 @@ pub fn Chord.renamed(self, root: Name, bass: Name?) -> Chord {
   var scanner = scan.new(if @bass is none { @symbol[..] } else { @symbol.cut_last('/').0 })
   _ = eat_any(edit scanner, "A B C D E F G") and eat_any(edit scanner, signs)
 
-  // A sign straight after a bare letter would be read as the root's.
-  needs_brackets = root.accidental is :natural and comes_next(scanner, signs)
+  // A sign straight after a bare letter would be read as the root's, and one that doubles the
+  // root's would be refused.
+  needs_brackets = comes_next(scanner, match root.accidental {
+    :natural => signs
+    :flat => "b ♭"
+    :sharp => "# ♯"
+  })
+
   rest = if needs_brackets { "({scanner.rest})" } else { "{scanner.rest}" }
   slash = bass.map(name => "/{name.text()}") else ""
   Chord { symbol: "{root.text()}{rest}{slash}", root, bass, tones: @tones, colors: @colors }
@@ -95,6 +101,9 @@ pub fn parse(symbol: Str) -> Chord? {
 fn read_name(edit scanner: Scanner) -> Name? {
   for letter in Letter.all {
     if not scanner.eat(letter.name.upper_ascii()) { continue }
+
+    // Bbb6 could be B double flat, or Bb with a flat 6th.
+    if comes_next(scanner, "bb ##") { return none }
     accidental: Accidental = if scanner.eat("b") {
       :flat
     } else if scanner.eat("#") {

@@ -51,8 +51,10 @@ test "at no distance, every symbol is as it was typed" {
 
 test "the rest of a symbol is as it was typed, in brackets if it would be misread" {
   expect moved("Bb#11", 2) == "C(#11)"
-  expect moved("B♭♭9♯11/D", 2) == "C(♭9♯11)/E"
+  expect moved("F♯♭9♯11/A♯", 6) == "C(♭9♯11)/E"
   expect moved("Bb#11/D", 5) == "Eb#11/G"
+  expect moved("F#b9 | F♯♭13/E", 4) == "Bb(b9) Bb(♭13)/Ab"
+  expect moved("Bb#11 | Bb♯9 | Gm | Cm", 8) == "F#(#11) F#(♯9) D#m G#m"
   expect moved("B♭6/9 | B♭6/9/F | B♭Δ | B♭5", 2) == "C6/9 C6/9/G CΔ C5"
 }
 
