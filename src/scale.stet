@@ -18,15 +18,14 @@ pub type Context { pub readonly beat: Beat, pub readonly steps: List<Degree> }
 // major or minor third if the symbol names it, since a chord that has no third means to have none.
 // Over a bass that sounds as the flat or the major 7th, it's never the other.
 pub spec fn suits(chord: Chord, step: Degree) -> Bool {
+  bass = (chord.bottom().class() - chord.root.class()).floor_mod(12)
   step.half_steps != 0
     and (every tone in chord.tones { tone.half_steps != step.half_steps })
     and (chord.colors.has(step)
       or every written in chord.tones + chord.colors { written.letters != step.letters })
     and (chord.colors.has(step) or step.half_steps is not 3 | 4)
-    and ((chord.bottom().class() - chord.root.class()).floor_mod(12), step.half_steps) is not (
-      10,
-      11,
-    ) | (11, 10)
+    and not (bass == 10 and step.half_steps == 11)
+    and not (bass == 11 and step.half_steps == 10)
 }
 
 pub fn Context.step_of(self, class: PitchClass) -> Degree? {
