@@ -18,8 +18,8 @@ None.
 11. Every chord sounds in its chorus's key: what I read, played on my horn, fits the bass.
 12. Every rule of the line holds in every key, and across each change of key.
 13. No track has a note below the lowest that I asked for.
-14. Without `--lowest`, or with `--lowest E1`, the listing and the track are the same as before there
-    was such an option, and come as quickly.
+14. Without `--lowest`, or with `--lowest E1`, the listing and the track are the same as if there
+    were no such option, and come as quickly.
 15. Repeats, endings and meters are played as I wrote them, or the chart is refused.
 16. No scale step contradicts a written bass that's the chord's 7th, however I spell it.
 17. Every symbol that a listing shows can be typed back in, and means the same chord.
@@ -59,9 +59,9 @@ None.
 - The last ending runs to the next `||`, `|]` or `|:`, or to the end. Every chorus takes every
   repeat and ending.
 - An ending takes what `%` and `/` refer to from the last shared bar, and its meter too, unless one
-  is written ahead of the first ending's number.
+  is written ahead of the first ending's number. `| 3/4 |1.` has an empty bar.
 - The first ending may have a meter on both sides of its number, as in `| 3/4 1. 2/4 G7`. A meter
-  just before a later ending's number is that ending's own.
+  with no bar between it and a later ending's number is that ending's own.
 - A change of octave is enough to vary a bar. A short tune may repeat an earlier chorus, though not
   the one just before.
 - The listing numbers bars as they're written, so a repeated bar keeps its number.

@@ -104,9 +104,9 @@ A line with nothing but one letter from A to G, apart from blanks, is refused if
 a barline outside a comment, since it could be a section's label. Write `# A` for a label, or
 `| A |` for a bar. Any other lone letter is a bar.
 
-A repeat needs a bar of its own before its first ending. A meter that's written after the last shared
-bar and before the first ending's number, as in `| 3/4 1. G7`, holds for every ending and from there
-on. One after a number, as in `|1. 3/4 G7`, doesn't reach the next ending.
+A repeat needs a bar of its own before its first ending. A meter that's written after the last
+shared bar and before the first ending's number, as in `| 3/4 1. G7`, holds for every ending and
+from there on. One after a number, as in `|1. 3/4 G7`, doesn't reach the next ending.
 
 Two barlines on one line with only blanks between them, or nothing, enclose an empty bar, which is
 refused. The one exception is a `:|`, `||` or `|]` that's followed by `|:` or by an ending's
@@ -126,8 +126,9 @@ and with any `--lowest`:
 - **Bars.** Every bar has exactly its number of beats. Each chord lasts for its share of the bar,
   and starts on the first beat of that share. Every downbeat starts a chord, and the chord never
   changes without starting.
-- **Repeats.** If a repeat has endings, every pass has exactly one, and is followed by it. The
-  passes come in order, and no bar is lost.
+- **Repeats.** If a repeat has endings, every pass has exactly one, and is followed by it. Every
+  pass has a bar before its ending, so no two endings are played in a row. The passes come in order,
+  and no bar is lost.
 - **Notes.** Every chorus has one note for each beat, and there's always a note that the rules
   allow. Each chord begins on one of its own notes, and a slash chord on its written bass note.
 - **Lowest note.** No note of the line is below the lowest one. Which pitch a name such as C2 means
@@ -168,14 +169,16 @@ no chorus is the one before, as it was or moved by the step, before the track is
 reader, an index or a sum that isn't proved safe is checked too, and would stop the command.
 
 Only tested:
-- Which bars and repeats a chart's text means. Generated tunes are written out, and have to be
-  accepted and read back beat by beat. The order of bars is also compared with a model of a player's
-  reading, on every short chart and on generated longer ones. Every two kinds of barline are tried
-  side by side, to see that a blank bar is refused.
+- Which bars, meters and repeats a chart's text means. Generated tunes are written out, and have to
+  be accepted and read back beat by beat. The order of bars is also compared with a model of a
+  player's reading, on every short chart and on generated longer ones. Every two kinds of barline
+  are tried side by side, to see that a blank bar is refused, and generated pages of lone letters,
+  to see that a label is.
 - Which notes a chord symbol means, and where each letter and degree lies. The proofs take these on
   trust, and the tests compare them with notes that are written out by hand. Each kind of chord is
   tried with every two alterations, to see that the bass heeds all of them, and that a sus or no3
-  chord is given no third that it doesn't spell.
+  chord is given no third that it doesn't spell. Every two signs are tried after every letter, to
+  see that a double flat or sharp is refused.
 - That both spellings of a slash bass give the same scale, on generated roots and neighbors.
 - That a chord of four or more whole bars has the scale that it would have alone. Generated charts
   are compared with a model, beat by beat.
