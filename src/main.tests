@@ -1,4 +1,6 @@
 // These tests run the real main on a simulated machine.
+import codec
+import sha256
 import sim
 import server/scenarios {
   CommandResult, check_all_or_nothing, read_file, read_file_bytes, run_command, start_command,
@@ -11,6 +13,20 @@ const tune = "|: Dm7 G7 |1. C A7 :|2. C\n"
 
 fn with_tool(scene: fn()) {
   scenarios.run(main, autostart: false, files: [("tune", tune)], scene)
+}
+
+const listings = embed "command/listings/"
+
+// Expects the command to succeed, and to print the file of that name in command/listings/.
+fn expect_listing(options: Str, input: Str, name: Str) {
+  (_, listing) = listings.first_where(((file, _)) => file == name) else panic("no such listing")
+  expect run_command(options, input) == CommandResult { exit_code: 0, stdout: listing.utf8_lossy() }
+}
+
+// Expects practice.wav to have that SHA-256. Any change to the sound gives it another.
+fn expect_track(digest: Str) {
+  track = read_file_bytes("practice.wav") else panic("the track is saved")
+  expect codec.hex(sha256.sha256(track)) == digest
 }
 
 fn beat_rows(text: Str) -> List<Str> {
@@ -54,6 +70,14 @@ test "the heading names the options that were given" with scenarios {
   with_tool(() => {
     expect run_command("-c 1 -t 900 -s 7", input: "C").stdout
       .starts_with("1 chorus of 1 bar at tempo 900, with seed 7\n")
+  })
+}
+
+test "the README's first example has its listing and its track" with scenarios {
+  with_tool(() => {
+    input = "|: Dm7 | G7 |1. Cmaj7 | A7 :|2. C6 | % |]\n"
+    expect_listing("--tempo 132 --choruses 2", input, "readme-example.txt")
+    expect_track("a734e81d93fe1df78d7fe117663450e5a83af696f31d5d5faab64e8457837957")
   })
 }
 
@@ -402,6 +426,18 @@ test "the README's blues for alto goes through all twelve keys" with scenarios {
   })
 }
 
+test "a seed, a horn, a step and a lowest note combine" with scenarios {
+  with_tool(() => {
+    input = "Bø E7alt | Am6 G#dim7\n"
+    expect_listing(
+      "-c 3 -s -4 --horn baritone --step -1 --every 2 --lowest C2",
+      input,
+      "every-option.txt",
+    )
+    expect_track("9f4c458b3df856225eb1d99e619d2246ecc9b89492a907e0d184e2a95c27b3a4")
+  })
+}
+
 test "options that move nothing change nothing" with scenarios {
   with_tool(() => {
     usual = run_command("tune -t 1000")
@@ -632,6 +668,15 @@ test "a chorus with no choice isn't refused if the next key has one" with scenar
   })
 }
 
+test "a bar of written basses that would only move by the step takes another octave"
+    with scenarios {
+  with_tool(() => {
+    input = "2/4 G/B Am/C\n"
+    expect_listing("-c 2 --step 5 --lowest F2", input, "next-key-has-a-choice.txt")
+    expect_track("9060a00505958dd5a857d88ebed4958a39db4964a28a079ad54b7bad98350c62")
+  })
+}
+
 test "one beat with a choice is enough to vary a chorus" with scenarios {
   with_tool(() => {
     input = each("2/4 G/B Am/C | Bb/D C", "2/4 G/B Am/C | Bb/D Dm/F")
@@ -766,6 +811,31 @@ test "a meter after an ending's number doesn't reach the next ending" with scena
              4         C2    .       o   .           .     root of C6, left to ring
 
       """
+  })
+}
+
+test "an ending may serve two passes, and the next copies the last shared bar" with scenarios {
+  with_tool(() => {
+    input = "3/4 |: F / D7 |1,2. Gm7 :|3. % | / / C7 |]\n"
+    expect_listing("-c 1", input, "ending-for-two-passes.txt")
+    expect_track("998dfe84e211fda45a8a21a3cdafe0272b64e53a55a105050ad57844906255e1")
+  })
+}
+
+test "the first ending may have a meter on both sides of its number" with scenarios {
+  with_tool(() => {
+    input = "|: C | 3/4 1. 2/4 G7 :|2. C6 | F |]\r\n"
+    expect_listing("-c 1", input, "meters-around-first-ending.txt")
+    expect_track("2f00a446576dc2406b1daf701a01619a4950e594dc13d7f28b8d1f2805da879e")
+  })
+}
+
+test "a bar that its chords don't divide evenly is refused" with scenarios {
+  with_tool(() => {
+    expect_refused(
+      "C | F G7 A7 | Dm7\n",
+      "line 1, column 13: this bar's 4 beats can't be split evenly in 3: write a chord or a / for each beat",
+    )
   })
 }
 
@@ -985,8 +1055,10 @@ test "a chart that takes the track's name while the track is being made is kept"
 
 test "a track that no WAV file could hold is refused at once" with scenarios {
   with_tool(() => {
-    result = run_command("-t 1 -c 1000000", input: each("C", "1000000/4 C :| x1000000"))
+    (choruses, input) = each((202, "C\n"), (1_000_000, "C"), (1_000_000, "1000000/4 C :| x1000000"))
+    result = run_command("-t 1 -c {choruses}", input)
     expect result.exit_code == 2 and result.stderr.contains("too long for a WAV file")
+    expect result.stdout == "" and read_file_bytes("practice.wav") is none
   })
 }
 
