@@ -39,16 +39,13 @@ pub fn plan(
   // Every chord begins well and every note does its job in its chorus's key, from one chorus into
   // the next too.
   claim every index, chorus in result {
-    every at in 0..beats.size {
-      is_played_well(
-        beats,
-        chorus,
-        chorus_after(result, index),
-        keys.sounding(index),
-        keys.sounding(index + 1),
-        at,
-      )
-    }
+    is_planned_well(
+      beats,
+      chorus,
+      chorus_after(result, index),
+      keys.sounding(index),
+      keys.sounding(index + 1),
+    )
   }
 
   // Every scale step is in the scale that its beat has in the chart as typed.
@@ -59,7 +56,7 @@ pub fn plan(
   // No bar takes the same route as it did one chorus earlier, even moved to the new key, unless
   // a high floor has left none of its beats a choice.
   claim every index, chorus in result {
-    is_varied(beats, floor, chorus, chorus_after(result, index), keys.step_after(index))
+    every_bar_differs(beats, floor, chorus, chorus_after(result, index), keys.step_after(index))
   }
 
   var rng = random.new(seed)
@@ -76,7 +73,7 @@ pub fn plan(
         keys.sounding(done),
         keys.sounding(done + 1),
       )
-        and is_varied(
+        and every_bar_differs(
           beats,
           floor,
           choruses[done],

@@ -270,7 +270,7 @@ test "above any floor, a bar varies unless it's all slash chords or chords of tw
       has_room = bar.any(
         change => (change.bass is none or change.beats > 1) and change.quality.notes.size >= 3
       )
-      if has_room or floor <= 32 {
+      if has_room or floor <= a_flat_1 {
         expect after != before and after != before.map(pitch => pitch + step)
       }
 

@@ -16,7 +16,8 @@ pub proof fn plays_the_chart(
       and form.beats(sections) returns beats
       and plan(beats, chorus_count, seed, keys, floor) returns choruses {
     every place in 0..bars.size {
-      opens_well(bars, place, choruses, keys) and varies(bars, place, beats, choruses, keys, floor)
+      opens_well(bars, place, choruses, keys)
+        and bar_differs_in_every_chorus(bars, place, beats, choruses, keys, floor)
     }
   }
 
@@ -24,7 +25,8 @@ pub proof fn plays_the_chart(
       and form.beats(sections) returns beats
       and plan(beats, chorus_count, seed, keys, floor) returns choruses {
     prove every place in 0..bars.size {
-      opens_well(bars, place, choruses, keys) and varies(bars, place, beats, choruses, keys, floor)
+      opens_well(bars, place, choruses, keys)
+        and bar_differs_in_every_chorus(bars, place, beats, choruses, keys, floor)
     } by {
       plays_the_bar(bars, place, beats, choruses, keys, floor)
     }
@@ -42,18 +44,17 @@ proof fn plays_the_bar(
   require form.is_laid_out(bars, place, beats)
   require every index, chorus in choruses {
     following = chorus_after(choruses, index)
-    every at in 0..beats.size {
-      is_played_well(beats, chorus, following, keys.sounding(index), keys.sounding(index + 1), at)
-    } and is_varied(beats, floor, chorus, following, keys.step_after(index))
+    is_planned_well(beats, chorus, following, keys.sounding(index), keys.sounding(index + 1))
+      and every_bar_differs(beats, floor, chorus, following, keys.step_after(index))
   }
 
   claim opens_well(bars, place, choruses, keys)
-    and varies(bars, place, beats, choruses, keys, floor)
+    and bar_differs_in_every_chorus(bars, place, beats, choruses, keys, floor)
 
   start = form.downbeat(bars, place)
   prove every index in 1..choruses.size {
-    is_fresh(beats, floor, choruses[index - 1], choruses[index], 0, start)
-      and is_fresh(
+    bar_differs(beats, floor, choruses[index - 1], choruses[index], 0, start)
+      and bar_differs(
         beats,
         floor,
         choruses[index - 1],
@@ -80,7 +81,7 @@ pub proof fn is_never_refused(
       and plan(beats, chorus_count, seed, keys, floor) returns choruses
       and place < bars.size
       and beat < bars[place].meter
-      and (floor <= 32 or variety.has_choice(beats[form.downbeat(bars, place) + beat])) {
+      and (floor <= a_flat_1 or variety.has_choice(beats[form.downbeat(bars, place) + beat])) {
     not variety.repeats_a_chorus(choruses, keys)
   }
 }
@@ -174,7 +175,7 @@ proof fn varies_in_rooms(
       and variety.is_parted(contexts, floor, rooms, following, step, start)
   }
 
-  claim is_varied(beats, floor, chorus, following, step)
+  claim every_bar_differs(beats, floor, chorus, following, step)
 }
 
 // A chorus that keeps the rules under the moved chords keeps them under the typed ones, in its key.

@@ -1,6 +1,10 @@
 // The words that the claims about the line are written in. None of this is built or run.
 part of line
 
+// The highest floor with which every bar is promised to vary. It's written out here, and not taken
+// from `pitch.two_octave_floor`, so that a slip there can't change the promise too.
+const a_flat_1 = 32
+
 // Here and below, `beats` are as they were typed, and `following` is the next chorus, which is
 // empty after the last. The two choruses sound `key` and `following_key` half steps above them.
 spec fn is_played_well(
@@ -32,6 +36,7 @@ spec fn is_planned_well(
   }
 }
 
+// What `is_played_well` says, for beats that have been moved to the key that sounds.
 spec fn keeps_rules(
   contexts: [Context],
   next_top: Beat,
@@ -47,7 +52,7 @@ spec fn keeps_rules(
 }
 
 // Whether the following chorus has anything there but this one's pitch, moved by that much.
-spec fn differs(chorus: [Note], following: [Note], half_steps: Int, at: Int) -> Bool {
+spec fn beat_differs(chorus: [Note], following: [Note], half_steps: Int, at: Int) -> Bool {
   note = chorus.get(at) else return false
   later = following.get(at) else return true
   later.pitch != note.pitch + half_steps
@@ -56,7 +61,7 @@ spec fn differs(chorus: [Note], following: [Note], half_steps: Int, at: Int) -> 
 // Whether a bar that begins at `start` is played differently in the following chorus, even once
 // it's moved by `shift`. With a floor up to Ab1, the two differ on its second beat, or its only
 // one. With any floor, they differ if any of its beats has a choice.
-spec fn is_fresh(
+spec fn bar_differs(
   beats: [Beat],
   floor: Floor,
   chorus: [Note],
@@ -67,12 +72,13 @@ spec fn is_fresh(
   first = beats.get(start) else return false
   end = start + first.meter
   if first.number != 1 or end > beats.size { return true }
-  (floor > 32 or differs(chorus, following, shift, start + min(1, first.meter - 1)))
+  (floor > a_flat_1 or beat_differs(chorus, following, shift, start + min(1, first.meter - 1)))
     and ((every at in start..end { not variety.has_choice(beats[at]) })
-      or any at in start..end { differs(chorus, following, shift, at) })
+      or any at in start..end { beat_differs(chorus, following, shift, at) })
 }
 
-spec fn is_varied(
+// Whether no bar comes again in the following chorus, as it was or moved by the step.
+spec fn every_bar_differs(
   beats: [Beat],
   floor: Floor,
   chorus: [Note],
@@ -80,11 +86,12 @@ spec fn is_varied(
   step: Int,
 ) -> Bool {
   every start in 0..beats.size {
-    is_fresh(beats, floor, chorus, following, 0, start)
-      and is_fresh(beats, floor, chorus, following, step, start)
+    bar_differs(beats, floor, chorus, following, 0, start)
+      and bar_differs(beats, floor, chorus, following, step, start)
   }
 }
 
+// The last two go by a bar's place among the chart's `bars`, and look at all of the choruses.
 spec fn opens_well(bars: [Bar], place: Int, choruses: [List<Note>], keys: Keys) -> Bool {
   every index, chorus in choruses {
     chorus.get(form.downbeat(bars, place)) is some(first)
@@ -92,7 +99,7 @@ spec fn opens_well(bars: [Bar], place: Int, choruses: [List<Note>], keys: Keys) 
   }
 }
 
-spec fn varies(
+spec fn bar_differs_in_every_chorus(
   bars: [Bar],
   place: Int,
   beats: [Beat],
@@ -102,10 +109,13 @@ spec fn varies(
 ) -> Bool {
   start = form.downbeat(bars, place)
   end = start + bars[place].meter
-  if floor > 32 and every at in start..end { not variety.has_choice(beats[at]) } { return true }
+  if floor > a_flat_1 and every at in start..end { not variety.has_choice(beats[at]) } {
+    return true
+  }
+
   every index in 1..choruses.size {
     (earlier, later) = (choruses[index - 1], choruses[index])
-    (any at in start..end { differs(earlier, later, 0, at) })
-      and any at in start..end { differs(earlier, later, keys.step_after(index - 1), at) }
+    (any at in start..end { beat_differs(earlier, later, 0, at) })
+      and any at in start..end { beat_differs(earlier, later, keys.step_after(index - 1), at) }
   }
 }

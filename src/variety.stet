@@ -216,7 +216,7 @@ spec fn is_closed(rooms: [Room], following: [Note], shift: Int, at: Int) -> Bool
 }
 
 // Whether the rooms make a bar that begins at `start` differ from the following chorus's, as far as
-// `line.is_fresh` asks.
+// `line.bar_differs` asks.
 pub spec fn is_parted(
   contexts: [Context],
   floor: Floor,
