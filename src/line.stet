@@ -145,19 +145,18 @@ fn plan_chorus(
 
   // Each of these notes is replaced before it's read.
   var chorus = List.filled(contexts.size, Note { pitch: pitch.lowest, job: :bass_note })
-  var routes = route.search(contexts, rooms, 0, [])
-  for at in reverse 0..contexts.size {
-    if at + 1 == contexts.size or (at + 1) % stretch_size == 0 {
-      first = at - at % stretch_size
-      routes = route.search(contexts, rooms, first, wishes[first..at + 1])
+  for stretch in reverse 0..contexts.size.ceil_div(stretch_size) {
+    first = stretch * stretch_size
+    end = min(first + stretch_size, contexts.size)
+    routes = route.search(contexts, rooms, first, copy wishes[first..end])
+    for at in reverse first..end {
+      next_beat = beat_at(contexts, next_top, at + 1)
+      next = note_at(chorus, following, at + 1)
+      after_next = note_at(chorus, following, at + 2)
+      options = note.options(contexts[at], next_beat, next?.pitch, rooms[at])
+      chorus[at] = options.min_by(option => routes.cost(at, option, next, after_next))
+        else panic("every beat has an option")
     }
-
-    next_beat = beat_at(contexts, next_top, at + 1)
-    next = note_at(chorus, following, at + 1)
-    after_next = note_at(chorus, following, at + 2)
-    options = note.options(contexts[at], next_beat, next?.pitch, rooms[at])
-    chorus[at] = options.min_by(option => routes.cost(at, option, next, after_next))
-      else panic("every beat has an option")
   }
 
   chorus
