@@ -1,6 +1,7 @@
 import ./chart
 import ./form
 import ./note { Job }
+import ./rows { Row, rows_in }
 import ./samples { Change, Few, SampleChart, SampleKeys }
 
 fn sample(pitch: Pitch, job: Job) -> Note { Note { pitch, job } }
@@ -66,26 +67,6 @@ test "a moved chorus is headed by its distance from the typed chart, from down 5
     "Chorus 12 of 13, down 5 half steps",
     "Chorus 13 of 13",
   ]
-}
-
-data Row { bar: Text, beat: Text, chord: Text, note: Text, sounds: Text, plot: Text, job: Text }
-
-// Cuts a chorus's rows into columns, by the headings above them.
-fn rows_in(text: Str) -> List<Row> {
-  lines = text.lines()
-  starts = ["beat", "chord", "note", "E1", "job"].map(
-    title => lines[2].find_bytes(title) else panic("each column has a heading")
-  )
-  sounds = lines[2].find_bytes("sounds") else starts[3]
-  lines[3..].filter(row => not row.trim().starts_with("(")).map(row => Row {
-    bar: row[..starts[0]].trim(),
-    beat: row[starts[0]..starts[1]].trim(),
-    chord: row[starts[1]..starts[2]].trim(),
-    note: row[starts[2]..sounds].trim(),
-    sounds: row[sounds..starts[3]].trim(),
-    plot: row[starts[3]..starts[4]],
-    job: row[starts[4]..],
-  })
 }
 
 // A beat as the chart's writer knows it, once she has moved it to its chorus's key.

@@ -7,6 +7,7 @@ import server/scenarios {
   write_file,
 }
 import ./ear
+import ./rows { Row, rows_in }
 import ./samples
 
 const tune = "|: Dm7 G7 |1. C A7 :|2. C\n"
@@ -29,13 +30,9 @@ fn expect_track(digest: Str) {
   expect codec.hex(sha256.sha256(track)) == digest
 }
 
-fn beat_rows(text: Str) -> List<Str> {
-  text.lines().filter(row => row.size > 8 and row[7].is_digit() and row[0] == ' ')
-}
-
 // The listing's chord column, for the beats that start a chord.
 fn chords_in(text: Str) -> Text {
-  beat_rows(text).map(row => row[10..15].trim()).filter(symbol => not symbol.is_empty()).join(" ")
+  rows_in(text).map(row => row.chord).filter(symbol => not symbol.is_empty()).join(" ")
 }
 
 test "every chorus follows the chart, from a file or from standard input" with scenarios {
@@ -49,10 +46,10 @@ test "every chorus follows the chart, from a file or from standard input" with s
 }
 
 // The listing without its heading, which names the tempo and the seed.
-fn line_for(options: Str) -> Text {
+fn line_for(options: Str) -> List<Row> {
   result = run_command("tune {options}")
   expect result.exit_code == 0
-  beat_rows(result.stdout).join("\n")
+  rows_in(result.stdout)
 }
 
 test "the seed chooses the line, and the tempo doesn't" with scenarios {
@@ -186,9 +183,9 @@ const alto_blues: Str = embed "../charts/alto-blues.txt"
 test "the README's blues for alto goes through all twelve keys" with scenarios {
   with_tool(() => {
     listed = run_command("--horn alto --step 5 --choruses 12 -t 1000", input: alto_blues).stdout
-    tops = beat_rows(listed).filter(row => row.starts_with("  1 ")).map(row => row.words().list())
-    expect tops.map(top => top[2]).join(" ") == "G7 C7 F7 Bb7 Eb7 Ab7 Db7 F#7 B7 E7 A7 D7"
-    expect tops.map(top => samples.key_named(top[4]).text()).join(" ")
+    tops = rows_in(listed).filter(row => row.bar == "1")
+    expect tops.map(top => top.chord).join(" ") == "G7 C7 F7 Bb7 Eb7 Ab7 Db7 F#7 B7 E7 A7 D7"
+    expect tops.map(top => samples.key_named(top.sounds).text()).join(" ")
       == "Bb Eb Ab Db Gb B E A D G C F"
   })
 }
@@ -276,17 +273,11 @@ test "the lowest note stays where it is when the tune moves" with scenarios {
   })
 }
 
-// The row's first note that has an octave. Its column depends on the chorus's widest chord.
-fn sound_in(row: Str) -> Int {
-  name = row.words().first_where(word => word[0].is_letter() and word[word.size - 1] is '1'..='3')
-  samples.pitch_named(name else panic("every row has a pitch"))
-}
-
 test "no listed note is below the lowest, on any horn and in any key" with scenarios {
   with_tool(() => {
     lowest = each("F1", "Cb2", "C2", "G#2")
     result = run_command("--horn alto --step 5 -c 12 -t 1000 --lowest {lowest}", input: alto_blues)
-    sounds = beat_rows(result.stdout).map(row => sound_in(row))
+    sounds = rows_in(result.stdout).map(row => samples.pitch_named(row.sounds))
     expect sounds.size == 12 * 48 and sounds.min() == samples.pitch_named(lowest)
   })
 }
@@ -320,8 +311,8 @@ test "a chorus that could only repeat the one before is refused, and nothing is 
 test "a chorus with no choice isn't refused if the next key has one" with scenarios {
   with_tool(() => {
     options = "-c 2 -t 1000 -s {each(1..5)} --step 5 --lowest F2"
-    rows = beat_rows(run_command(options, input: "2/4 G/B Am/C").stdout)
-    expect rows.map(row => row[17..21].trim()).join(" ") == "B2 C3 E3 F2"
+    rows = rows_in(run_command(options, input: "2/4 G/B Am/C").stdout)
+    expect rows.map(row => row.note).join(" ") == "B2 C3 E3 F2"
   })
 }
 
@@ -446,7 +437,7 @@ test "a reader that goes away ends the tool with 141" with scenarios {
 test "the track plays the notes that the listing names" with scenarios {
   with_tool(() => {
     options = each("", "--transpose 3 --step -4", "--step 2 --lowest D2")
-    rows = beat_rows(
+    rows = rows_in(
       run_command(
         "-c 2 -t 105 -o take.wav {options}",
         input: "Abm7 Db7/Cb | 3/4 F#dim7 | B7alt",
@@ -455,8 +446,7 @@ test "the track plays the notes that the listing names" with scenarios {
     sound = ear.samples(read_file_bytes("take.wav") else panic("the track is saved"))
     expect rows.size == 20 and sound.size == (4 + 20) * 25_200 + 88_200
     for at, row in rows {
-      expect ear.pitch_of(sound[(4 + at) * 25_200..][..25_200])
-        == samples.pitch_named(row[17..21].trim())
+      expect ear.pitch_of(sound[(4 + at) * 25_200..][..25_200]) == samples.pitch_named(row.note)
     }
   })
 }
