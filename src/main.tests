@@ -30,6 +30,18 @@ fn expect_track(digest: Str) {
   expect codec.hex(sha256.sha256(track)) == digest
 }
 
+// Expects the command to end with that code, and to list and save nothing. Returns its message.
+fn refusal(options: Str, input: [u8], exit_code: Int) -> Text {
+  result = run_command(options, input)
+  expect result.exit_code == exit_code and result.stdout == ""
+  expect read_file_bytes("practice.wav") is none
+  result.stderr
+}
+
+fn expect_bad_chart(input: [u8], message: Str) {
+  expect refusal("", input, exit_code: 1) == "walkbass: {message}\n"
+}
+
 // The listing's chord column, for the beats that start a chord.
 fn chords_in(text: Str) -> Text {
   rows_in(text).map(row => row.chord).filter(symbol => not symbol.is_empty()).join(" ")
@@ -80,14 +92,10 @@ test "the README's first example has its listing and its track" with scenarios {
 
 test "each kind of mistake has its message and exit code" with scenarios {
   with_tool(() => {
-    expect run_command("", input: "C |\nF | H7")
-      == CommandResult { exit_code: 1, stderr: "walkbass: line 2, column 5: 'H7' isn't a chord\n" }
-    expect run_command("", input: [255])
-      == CommandResult { exit_code: 1, stderr: "walkbass: the chart isn't UTF-8 text\n" }
-    expect run_command("x")
-      == CommandResult { exit_code: 2, stderr: "walkbass: \"x\": no such file or folder\n" }
-    expect run_command(each("tune -c 0", "tune -t 0", "tune -t 1001")).exit_code == 2
-    expect read_file_bytes("practice.wav") is none
+    expect_bad_chart("C |\nF | H7", "line 2, column 5: 'H7' isn't a chord")
+    expect_bad_chart([255], "the chart isn't UTF-8 text")
+    expect refusal("x", "", exit_code: 2) == "walkbass: \"x\": no such file or folder\n"
+    _ = refusal(each("tune -c 0", "tune -t 0", "tune -t 1001"), "", exit_code: 2)
   })
 }
 
@@ -231,9 +239,7 @@ test "a bad horn or key is refused by its option's name, and nothing is saved" w
       ("--every 2", "--every needs --step"),
       ("--every 1", "--every needs --step"),
     )
-    result = run_command(options, input: "C | F\n")
-    expect result.exit_code == 2 and result.stdout == "" and result.stderr.contains(name)
-    expect read_file_bytes("practice.wav") is none
+    expect refusal(options, "C | F\n", exit_code: 2).contains(name)
   })
 }
 
@@ -284,9 +290,8 @@ test "no listed note is below the lowest, on any horn and in any key" with scena
 
 test "a bad lowest note is refused by its option's name, and nothing is saved" with scenarios {
   with_tool(() => {
-    result = run_command("--lowest {each("Eb1", "A2", "C", "c2", "36", "-1")}", input: "C | F\n")
-    expect result.exit_code == 2 and result.stdout == "" and result.stderr.contains("--lowest")
-    expect read_file_bytes("practice.wav") is none
+    note = each("Eb1", "A2", "C", "c2", "36", "-1")
+    expect refusal("--lowest {note}", "C | F\n", exit_code: 2).contains("--lowest")
   })
 }
 
@@ -299,12 +304,8 @@ test "a chorus that could only repeat the one before is refused, and nothing is 
       ("--step 6 --every 2", "2/4 G/B Am/C"),
       ("", "1/4 C(no3,no5)"),
     )
-    expect run_command("-c 2 --lowest F2 {options}", input) == CommandResult {
-      exit_code: 2,
-      stderr: "walkbass: --lowest F2 leaves too few notes to vary this chart's line, so lower it, or play one chorus\n",
-    }
-
-    expect read_file_bytes("practice.wav") is none
+    expect refusal("-c 2 --lowest F2 {options}", input, exit_code: 2)
+      == "walkbass: --lowest F2 leaves too few notes to vary this chart's line, so lower it, or play one chorus\n"
   })
 }
 
@@ -332,14 +333,9 @@ test "one beat with a choice is enough to vary a chorus" with scenarios {
   })
 }
 
-fn expect_refused(input: Str, message: Str) {
-  expect run_command("", input) == CommandResult { exit_code: 1, stderr: "walkbass: {message}\n" }
-  expect read_file_bytes("practice.wav") is none
-}
-
 test "a section's letter is refused, and nothing is saved" with scenarios {
   with_tool(
-    () => expect_refused(
+    () => expect_bad_chart(
       "A\nC | F | G7 | C\nB\nE7 | A7 | D7 | G7\n",
       "line 1, column 1: this letter could be a label or a chord: write # A for a label, or | A | for a bar",
     )
@@ -359,7 +355,7 @@ test "a :| too many before the endings is refused, and nothing is saved" with sc
       ("|: C | F :|1. G7 :|2. C6 |]\n", "line 1, column 12"),
       ("|: C | F :|\n|1. G7 :|\n|2. C6 |]\n", "line 2, column 2"),
     )
-    expect_refused(
+    expect_bad_chart(
       input,
       "{place}: this repeat has no bar before its first ending: look for an extra :| or |:",
     )
@@ -398,7 +394,7 @@ test "the first ending may have a meter on both sides of its number" with scenar
 
 test "a bar that its chords don't divide evenly is refused" with scenarios {
   with_tool(() => {
-    expect_refused(
+    expect_bad_chart(
       "C | F G7 A7 | Dm7\n",
       "line 1, column 13: this bar's 4 beats can't be split evenly in 3: write a chord or a / for each beat",
     )
@@ -415,7 +411,7 @@ test "a written bass counts by its sound, and is listed as it was typed" with sc
 test "a double flat or sharp is refused and quoted, and nothing is saved" with scenarios {
   with_tool(() => {
     symbol = each("Bbb6", "Bbb9", "F##9", "B♭♭6", "F♯#9")
-    expect_refused("Db | {symbol} | Ab7\n", "line 1, column 6: '{symbol}' isn't a chord")
+    expect_bad_chart("Db | {symbol} | Ab7\n", "line 1, column 6: '{symbol}' isn't a chord")
   })
 }
 
@@ -573,17 +569,14 @@ test "a chart that takes the track's name while the track is being made is kept"
 test "a track that no WAV file could hold is refused at once" with scenarios {
   with_tool(() => {
     (choruses, input) = each((202, "C\n"), (1_000_000, "C"), (1_000_000, "1000000/4 C :| x1000000"))
-    result = run_command("-t 1 -c {choruses}", input)
-    expect result.exit_code == 2 and result.stderr.contains("too long for a WAV file")
-    expect result.stdout == "" and read_file_bytes("practice.wav") is none
+    expect refusal("-t 1 -c {choruses}", input, exit_code: 2).contains("too long for a WAV file")
   })
 }
 
 test "a track that can't be saved is reported, and has no listing" with scenarios {
   with_tool(() => {
-    result = run_command("tune -o missing/take.wav")
-    expect result.exit_code == 3 and result.stdout == ""
-    expect result.stderr.starts_with("walkbass: the track wasn't saved: ")
+    expect refusal("tune -o missing/take.wav", "", exit_code: 3)
+      .starts_with("walkbass: the track wasn't saved: ")
   })
 }
 
