@@ -99,6 +99,8 @@ pub fn sharps_at(fifths: Int) -> Int { (fifths + 1).floor_div(7) }
 
 // Spells the note at that degree above this one. A double sharp or flat gets a simpler name.
 pub fn Name.above(self, degree: Degree) -> Name {
+  claim result.class() == @class_above(degree)
+
   class = @class_above(degree)
   spelled_with(Letter.all[(Int(@letter) + degree.letters) % 7], class)
     else plain_name(class, prefers_sharp: @accidental is :sharp)

@@ -1,6 +1,7 @@
 // Chooses the scale that the bass walks on under each chord. A symbol leaves some notes open, and
 // the chords around it settle them: Am7 takes an F before Dm7, but an F# before D7. A chord that
 // lasts for several bars is a key of its own, as in a modal tune, and doesn't heed them.
+import ./choices
 import ./chord { Chord }
 import ./form { Beat }
 import ./pitch { Degree, Name, PitchClass }
@@ -55,10 +56,10 @@ fn steps_by_beat(beats: [Beat]) -> List<List<Degree>> {
   var changes = List<Chord>(), change_of_beat = List<Int>()
   for beat in beats {
     invariant every done, change in change_of_beat {
-      0 <= change < changes.size and has_same_notes(changes[change], beats[done].chord)
+      0 <= change < changes.size and choices.has_same_notes(changes[change], beats[done].chord)
     }
 
-    chord = with_bass_respelled(beat.chord)
+    chord = choices.with_bass_respelled(beat.chord)
     if changes.last() != chord { changes.push(chord) }
     change_of_beat.push(changes.size - 1)
   }
@@ -72,31 +73,6 @@ fn steps_by_beat(beats: [Beat]) -> List<List<Degree>> {
   })
 
   change_of_beat.map(change => scales[change])
-}
-
-spec fn has_same_notes(one: Chord, other: Chord) -> Bool {
-  one.root == other.root
-    and one.tones == other.tones
-    and one.colors == other.colors
-    and one.bottom().class() == other.bottom().class()
-}
-
-// A bass that sounds as a note that the symbol leaves open is spelled as that note, so that it
-// settles it. Db/B then has the scale of Db/Cb, and the two in a row are one chord.
-fn with_bass_respelled(chord: Chord) -> Chord {
-  claim has_same_notes(result, chord)
-
-  bass = chord.bass else return chord
-  written = chord.tones + chord.colors
-  for choices in open_choices(written) {
-    if choices.size < 2 or written.any(degree => degree.letters == choices[0].letters) { continue }
-    for step in choices {
-      name = chord.root.above(step)
-      if name.class() == bass.class() { return chord.renamed(chord.root, name) }
-    }
-  }
-
-  chord
 }
 
 // Says of each beat whether it's in a long stretch of one chord, however that's spelled.
@@ -120,7 +96,7 @@ fn whole_bars(stretch: [Beat]) -> Int {
 
 // The notes around a chord, with the most telling first. The tune goes round, so its ends meet.
 fn hints(changes: [Chord], at: Int) -> List<Name> {
-  var names: List<Name> = [changes[at].bottom()]
+  var names = List<Name>()
   for distance in [1, -1, 2, -2] {
     near = changes[(at + distance).floor_mod(changes.size)]
     names.push(near.root)
@@ -133,55 +109,18 @@ fn hints(changes: [Chord], at: Int) -> List<Name> {
 fn passing_steps(chord: Chord, hints: [Name]) -> List<Degree> {
   claim every step in result { suits(chord, step) }
 
-  written = chord.tones + chord.colors
-  var steps = chord.colors
-  for choices in open_choices(written) {
-    invariant every step in steps {
-      chord.colors.has(step)
-        or (step.half_steps is not 3 | 4
-          and every degree in written { degree.letters != step.letters })
-    }
-
-    usual = choices.first() else continue
-    if written.any(degree => degree.letters == usual.letters) { continue }
-    hinted = hints.filter_map(hint => choices.first_where(step => chord.root.above(step) == hint))
-    steps.push(hinted.first() else usual)
-  }
-
-  steps.filter(
-    step => chord.degree_of(chord.root.class_above(step)) is none and not fights_bass(chord, step)
-  )
+  choices.for_steps(chord)
+    .filter_map(options => choose(chord.root, options, hints))
+    .filter(step => chord.degree_of(chord.root.class_above(step)) is none)
 }
 
-// Whether the step is one 7th, and the written bass is the other.
-fn fights_bass(chord: Chord, step: Degree) -> Bool {
-  if step is not :flat_seven | :seven { return false }
-  other: Degree = if step is :seven { :flat_seven } else { :seven }
-  chord.bass?.class() == chord.root.class_above(other)
-}
+// Takes the option that the earliest hint names, or else the usual one.
+fn choose(root: Name, options: [Degree], hints: [Name]) -> Degree? {
+  claim if result is some(step) { options.has(step) }
 
-// What each step from the 2nd to the 7th may be, if the symbol doesn't say. The usual one is first.
-// The 3rd is never open, since a symbol either has one or has taken it away.
-fn open_choices(written: [Degree]) -> List<List<Degree>> {
-  claim every choices in result {
-    every step in choices {
-      step.letters == choices[0].letters and step.half_steps is not 3 | 4
-    }
+  for hint in hints {
+    if options.first_where(step => root.above(step) == hint) is some(step) { return step }
   }
 
-  if written.has(:sharp_five) { return [[:two], [:sharp_four], [:flat_seven]] }
-  if written.has(:diminished_seven) { return [[:two], [:four], [:flat_six]] }
-  if written.has(:flat_three) and written.has(:flat_five) {
-    return [[:flat_two, :two], [:four], [:flat_six], [:flat_seven]]
-  }
-
-  if written.has(:flat_five) { return [[:two], [:flat_six], [:flat_seven]] }
-  if written.has(:flat_three) {
-    return [[:two, :flat_two], [:four], [:five], [:six, :flat_six], [:flat_seven, :seven]]
-  }
-
-  if written.has(:seven) { return [[:two], [:four, :sharp_four], [:five], [:six]] }
-
-  sixths: List<Degree> = if written.has(:flat_two) { [:flat_six, :six] } else { [:six, :flat_six] }
-  [[:two, :flat_two], [:four, :sharp_four], [:five], sixths, [:seven, :flat_seven]]
+  options.first()
 }
