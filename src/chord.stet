@@ -41,18 +41,6 @@ pub fn Chord.renamed(self, root: Name, bass: Name?) -> Chord {
 
 const signs = "b # ♭ ♯"
 
-// What a chord is, however it was spelled, so D#m7 and Eb-7 have the same sound.
-pub data Sound { root: PitchClass, bottom: PitchClass, tones: List<Degree>, notes: Set<Degree> }
-
-pub fn Chord.sound(self) -> Sound {
-  Sound {
-    root: @root.class(),
-    bottom: @bottom().class(),
-    tones: @tones,
-    notes: Set.of(@tones + @colors),
-  }
-}
-
 // A chord's notes above its root, while its symbol is being read.
 data Stack {
   third: Degree? = :three,

@@ -5,6 +5,7 @@ import ./choices
 import ./chord { Chord }
 import ./form { Beat }
 import ./pitch { Degree, Name, PitchClass }
+import ./same_chord
 import ./transpose { Interval }
 
 // How many whole bars in a row a chord has to fill, to have the scale that it would have alone.
@@ -53,26 +54,53 @@ fn steps_by_beat(beats: [Beat]) -> List<List<Degree>> {
     every step in result[at] { suits(beat.chord, step) }
   }
 
-  var changes = List<Chord>(), change_of_beat = List<Int>()
-  for beat in beats {
-    invariant every done, change in change_of_beat {
-      0 <= change < changes.size and choices.has_same_notes(changes[change], beats[done].chord)
-    }
-
-    chord = choices.with_bass_respelled(beat.chord)
-    if changes.last() != chord { changes.push(chord) }
-    change_of_beat.push(changes.size - 1)
-  }
-
-  var is_long = List.filled(changes.size, false)
-  for at, is_marked in mark_long_stretches(beats) { is_long[change_of_beat[at]] = is_marked }
-
-  scales = List.filled_by(changes.size, at => {
-    around = if is_long[at] { hints([changes[at]], 0) } else { hints(changes, at) }
-    passing_steps(changes[at], around)
+  changes = changes_in(beats)
+  is_long = mark_long_stretches(beats)
+  scales = List.filled_by(changes.chords.size, at => {
+    // A long chord takes no hints, and so has the scale that it would have alone in a chart.
+    if is_long[changes.first_beats[at]] { return passing_steps(changes.chords[at], hints: []) }
+    passing_steps(changes.chords[at], hints: notes_around(changes.chords, at))
   })
 
-  change_of_beat.map(change => scales[change])
+  changes.of_beat.map(change => scales[change])
+}
+
+// A chorus's chords, with each listed once for as long as it lasts.
+data Changes {
+  chords: List<Chord> = [],
+  first_beats: List<Int> = [],  // where each of the chords starts
+  of_beat: List<Int> = [],      // which of the chords each beat has
+}
+
+fn changes_in(beats: [Beat]) -> Changes {
+  claim result.of_beat.size == beats.size and has_their_notes(result, beats)
+  claim result.first_beats.size == result.chords.size
+  claim every first in result.first_beats { 0 <= first < beats.size }
+
+  var changes = Changes {}
+  for at, beat in beats {
+    invariant changes.of_beat.size == at and has_their_notes(changes, beats)
+
+    goes_on =
+      changes.chords.last() is some(last) and same_chord.by_symbol_and_bass_step(last, beat.chord)
+    if not goes_on {
+      changes.chords.push(beat.chord)
+      changes.first_beats.push(at)
+    }
+
+    changes.of_beat.push(changes.chords.size - 1)
+  }
+
+  changes
+}
+
+// Whether the chord that stands for each beat has that beat's notes.
+spec fn has_their_notes(changes: Changes, beats: [Beat]) -> Bool {
+  every at, change in changes.of_beat {
+    changes.chords.get(change) is some(chord)
+      and beats.get(at) is some(beat)
+      and choices.has_same_notes(chord, beat.chord)
+  }
 }
 
 // Says of each beat whether it's in a long stretch of one chord, however that's spelled.
@@ -81,7 +109,7 @@ fn mark_long_stretches(beats: [Beat]) -> List<Bool> {
 
   var marks = List<Bool>()
   for at, beat in beats {
-    if beats.get(at + 1)?.chord.sound() == beat.chord.sound() { continue }
+    if beats.get(at + 1) is some(next) and same_chord.by_sound(beat.chord, next.chord) { continue }
     marks.grow_to(at + 1, whole_bars(beats[marks.size..at + 1]) >= long_chord_bars)
   }
 
@@ -95,7 +123,7 @@ fn whole_bars(stretch: [Beat]) -> Int {
 }
 
 // The notes around a chord, with the most telling first. The tune goes round, so its ends meet.
-fn hints(changes: [Chord], at: Int) -> List<Name> {
+fn notes_around(changes: [Chord], at: Int) -> List<Name> {
   var names = List<Name>()
   for distance in [1, -1, 2, -2] {
     near = changes[(at + distance).floor_mod(changes.size)]
@@ -106,6 +134,7 @@ fn hints(changes: [Chord], at: Int) -> List<Name> {
   names
 }
 
+// Picks each step of the scale, and keeps those that aren't the chord's own notes.
 fn passing_steps(chord: Chord, hints: [Name]) -> List<Degree> {
   claim every step in result { suits(chord, step) }
 

@@ -179,7 +179,7 @@ table Sample    | text: Str | number: Int {
 type Meter = Int where 1 <= it <= 4
 type BeatCount = Int where 1 <= it <= 14
 data Held { chord: Sample, beats: BeatCount }
-type Changes = List<Held> where 1 <= it.size <= 6
+type HeldChords = List<Held> where 1 <= it.size <= 6
 type Meters = List<Meter> where 1 <= it.size <= 3
 
 fn steps_in(text: Str) -> List<List<Degree>> {
@@ -234,7 +234,7 @@ fn is_long_at(bars: [[Sample]], at: Int) -> Bool {
 }
 
 test "a chord of four whole bars has the scale that it has alone, and any other its neighbors'" (
-  changes: Changes,
+  changes: HeldChords,
   meters: Meters,
 ) {
   beats = changes.flat_map(held => List.filled(held.beats, held.chord))

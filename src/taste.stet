@@ -5,6 +5,7 @@ import ./contour { Aim }
 import ./key { Keys }
 import ./note { Job, Note }
 import ./pitch { Pitch, class_of }
+import ./same_chord
 import ./scale { Context }
 
 // How much the listener needs to hear the root on a beat.
@@ -73,7 +74,7 @@ pub fn wishes(
 fn weight(contexts: [Context], at: Size, is_last_chorus: Bool) -> Weight {
   if at == 0 or (is_last_chorus and at + 1 == contexts.size) { return :top_or_end }
   beat = contexts[at].beat
-  if beat.chord.symbol != contexts[at - 1].beat.chord.symbol { return :new_chord }
+  if not same_chord.by_symbol(beat.chord, contexts[at - 1].beat.chord) { return :new_chord }
   if beat.starts_chord { :held_chord } else { :passing }
 }
 
