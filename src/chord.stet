@@ -24,22 +24,19 @@ pub fn Chord.bottom(self) -> Name { @bass else @root }
 // The same kind of chord on another root and bass. The rest of its symbol stays as it was typed.
 pub fn Chord.renamed(self, root: Name, bass: Name?) -> Chord {
   var scanner = scan.new(if @bass is none { @symbol[..] } else { @symbol.cut_last('/').0 })
-  _ = eat_any(edit scanner, "A B C D E F G") and eat_any(edit scanner, signs)
-
-  // A sign straight after a bare letter would be read as the root's, and one that doubles the
-  // root's would be refused.
-  needs_brackets = comes_next(scanner, match root.accidental {
-    :natural => signs
-    :flat => "b ♭"
-    :sharp => "# ♯"
-  })
-
-  rest = if needs_brackets { "({scanner.rest})" } else { "{scanner.rest}" }
+  _ = read_name(edit scanner)
   slash = bass.map(name => "/{name.text()}") else ""
-  Chord { symbol: "{root.text()}{rest}{slash}", root, bass, tones: @tones, colors: @colors }
+  var symbol = "{root.text()}{scanner.rest}{slash}"
+
+  // Brackets keep a sign from running into the root, as in C(#11) and Bb(b9).
+  if not has_root(symbol, root) { symbol = "{root.text()}({scanner.rest}){slash}" }
+  Chord { symbol, root, bass, tones: @tones, colors: @colors }
 }
 
-const signs = "b # ♭ ♯"
+fn has_root(symbol: Str, root: Name) -> Bool {
+  var scanner = scan.new(symbol)
+  read_name(edit scanner) == root
+}
 
 // A chord's notes above its root, while its symbol is being read.
 data Stack {
@@ -86,24 +83,22 @@ pub fn parse(symbol: Str) -> Chord? {
   Chord { symbol, root, bass, tones, colors: stack.colors }
 }
 
+// Reads a root or a bass, which is a letter and at most one sign.
 fn read_name(edit scanner: Scanner) -> Name? {
-  for letter in Letter.all {
-    if not scanner.eat(letter.name.upper_ascii()) { continue }
+  letter = try Letter.all.first_where(letter => scanner.rest.starts_with(letter.text))
+  _ = scanner.eat(letter.text)
+  accidental = read_accidental(edit scanner)
 
-    // Bbb6 could be B double flat, or Bb with a flat 6th.
-    if comes_next(scanner, "bb ##") { return none }
-    accidental: Accidental = if scanner.eat("b") {
-      :flat
-    } else if scanner.eat("#") {
-      :sharp
-    } else {
-      :natural
-    }
+  // A double sign is refused, since Bbb6 could be B double flat, or Bb with a flat 6th.
+  var ahead = copy scanner
+  if accidental is not :natural and read_accidental(edit ahead) == accidental { return none }
+  Name { letter, accidental }
+}
 
-    return Name { letter, accidental }
-  }
-
-  none
+fn read_accidental(edit scanner: Scanner) -> Accidental {
+  if scanner.eat("b") or scanner.eat("♭") { return :flat }
+  if scanner.eat("#") or scanner.eat("♯") { return :sharp }
+  :natural
 }
 
 // Takes the first of the spellings that comes next. They're separated by spaces.

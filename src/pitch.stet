@@ -14,14 +14,14 @@ pub const two_octave_floor = highest - 23  // Ab1, the highest that leaves two o
 // A note in any octave, in half steps above C.
 pub type PitchClass = Int where 0 <= it < 12
 
-pub table Letter | half_steps: PitchClass {
-  c              | 0
-  d              | 2
-  e              | 4
-  f              | 5
-  g              | 7
-  a              | 9
-  b              | 11
+pub table Letter | half_steps: PitchClass | text: Str {
+  c              | 0                      | "C"
+  d              | 2                      | "D"
+  e              | 4                      | "E"
+  f              | 5                      | "F"
+  g              | 7                      | "G"
+  a              | 9                      | "A"
+  b              | 11                     | "B"
 }
 
 pub table Accidental | half_steps: Int | sign: Str {
@@ -124,7 +124,7 @@ pub fn plain_name(class: PitchClass, prefers_sharp: Bool) -> Name {
   panic("every key is white, or beside a white one")
 }
 
-pub fn Name.text(self) -> Text { "{@letter.name.upper_ascii()}{@accidental.sign}" }
+pub fn Name.text(self) -> Text { "{@letter.text}{@accidental.sign}" }
 
 // Adds the octave's number, as in Bb1. The number goes with the letter, so Cb2 sounds as B1.
 pub fn Name.text_at(self, pitch: Pitch) -> Text {
