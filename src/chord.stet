@@ -68,9 +68,8 @@ fn Stack.set_fifth(edit self, fifth: Degree?) {
   @fifth = fifth
 }
 
-type Triad = major | minor | augmented | diminished | half_diminished
-
 pub fn parse(symbol: Str) -> Chord? {
+  // The slash of 6/9 would be taken for a bass note's. Without it, the 9 is read as an added note.
   plain = symbol.replace("♭", "b").replace("♯", "#").replace("6/9", "69")
   var scanner = scan.new(plain)
   root = try read_name(edit scanner)
@@ -115,13 +114,38 @@ fn comes_next(scanner: Scanner, spellings: Str) -> Bool {
   eat_any(edit ahead, spellings)
 }
 
+// The 7th is the one that a 7, 9, 11 or 13 adds, unless it's marked as major.
+table Triad       | third: Degree | fifth: Degree | seventh: Degree {
+  major           | :three        | :five         | :flat_seven
+  suspended       | :four         | :five         | :flat_seven
+  minor           | :flat_three   | :five         | :flat_seven
+  augmented       | :three        | :sharp_five   | :flat_seven
+  diminished      | :flat_three   | :flat_five    | :diminished_seven
+  half_diminished | :flat_three   | :flat_five    | :flat_seven
+}
+
+// These begin with the m of a minor chord or the o of a diminished one, but are neither. A "ma"
+// only counts before its number, since Cmadd9 is minor.
+const triad_lookalikes = "maj ma7 ma9 ma11 ma13 omit"
+
 fn read_triad(edit scanner: Scanner) -> Triad {
-  if comes_next(scanner, "maj ma7 ma9 ma11 ma13 omit") { return :major }
+  if comes_next(scanner, triad_lookalikes) { return :major }
   if eat_any(edit scanner, "min Min MIN mi Mi MI m - −") { return :minor }
   if eat_any(edit scanner, "aug +") { return :augmented }
   if eat_any(edit scanner, "dim o ° º") { return :diminished }
   if eat_any(edit scanner, "ø Ø h") { return :half_diminished }
+
+  // A sus only stands for the triad if the chord's number follows it. Any other is an alteration.
+  if comes_next(scanner, "sus7 sus9 sus11 sus13") and scanner.eat("sus") { return :suspended }
   :major
+}
+
+// How a symbol marks its 7th as major.
+type MajorMark = triangle | word
+
+fn read_major_mark(edit scanner: Scanner) -> MajorMark? {
+  if eat_any(edit scanner, "Δ ∆ △ ^") { return :triangle }
+  if eat_major(edit scanner) { :word } else { none }
 }
 
 // Takes a "maj", however it's spelled, with any bracket that opens before it.
@@ -136,67 +160,65 @@ fn eat_major(edit scanner: Scanner) -> Bool {
   true
 }
 
-fn eat_major_seven(edit scanner: Scanner) -> Bool {
+// The number after the triad. The dash of 6-9 is the slash of 6/9, and not a flat.
+table Number | text: Str | colors: List<Degree> {
+  six_nine   | "6-9"     | [:two]
+  six        | "6"       | []
+  seven      | "7"       | []
+  nine       | "9"       | [:two]
+  eleven     | "11"      | [:two, :four]
+  thirteen   | "13"      | [:two, :six]
+}
+
+fn read_number(edit scanner: Scanner) -> Number? {
+  for number in Number.all {
+    if scanner.eat(number.text) { return number }
+  }
+
+  none
+}
+
+// Reads the triad and the number after it, as in m7, maj9, sus7 or dim.
+fn read_quality(edit scanner: Scanner) -> Stack {
+  triad = read_triad(edit scanner)
+  mark = read_major_mark(edit scanner)
+  number = read_number(edit scanner) else return read_unnumbered(edit scanner, triad, mark)
+  is_major = mark is not none or eat_late_major(edit scanner, triad, number)
+  Stack {
+    third: played_third(triad, number, is_major),
+    fifth: triad.fifth,
+    top: if number is :six | :six_nine { :six } else if is_major { :seven } else { triad.seventh },
+    colors: number.colors,
+  }
+}
+
+// A minor 9th, 11th or 13th may mark its 7th as major after the number, as in Cm9(maj7).
+fn eat_late_major(edit scanner: Scanner, triad: Triad, number: Number) -> Bool {
+  if triad is not :minor or number is not :nine | :eleven | :thirteen { return false }
   var ahead = copy scanner
   if not (eat_major(edit ahead) and ahead.eat("7")) { return false }
   scanner = ahead
   true
 }
 
-// Reads the triad and the number after it, as in m7, maj9, sus7 or dim.
-fn read_quality(edit scanner: Scanner) -> Stack {
-  is_suspended = comes_next(scanner, "sus7 sus9 sus11 sus13") and scanner.eat("sus")
-  triad = read_triad(edit scanner)
-  var stack = match triad {
-    :major => Stack { third: if is_suspended { :four } else { :three } }
-    :minor => Stack { third: :flat_three }
-    :augmented => Stack { fifth: :sharp_five }
-    :diminished => Stack { third: :flat_three, fifth: :flat_five }
-    :half_diminished => Stack { third: :flat_three, fifth: :flat_five, top: :flat_seven }
+// C11 is played as C9sus4, but Cmaj11 and Cm11 keep their thirds.
+fn played_third(triad: Triad, number: Number, is_major: Bool) -> Degree {
+  if triad is :major and number is :eleven and not is_major { :four } else { triad.third }
+}
+
+// Finishes a chord that has none of those numbers, though it may be a bare fifth, as C5 is.
+fn read_unnumbered(edit scanner: Scanner, triad: Triad, mark: MajorMark?) -> Stack {
+  plain = Stack { third: triad.third, fifth: triad.fifth }
+
+  // A triangle is a major 7th even with no number, as is the "maj" of "Cm(maj)". But "Cmaj" is only
+  // a triad.
+  if mark == :triangle or (mark == :word and triad.third is :flat_three) {
+    return Stack { ..plain, top: :seven }
   }
 
-  // A triangle is a major seventh even with no number, as is the "maj" of "Cm(maj)". But "Cmaj" is
-  // only a triad.
-  has_triangle = eat_any(edit scanner, "Δ ∆ △ ^")
-  is_major = has_triangle or eat_major(edit scanner)
-  seventh: Degree = if is_major {
-    :seven
-  } else if triad is :diminished {
-    :diminished_seven
-  } else {
-    :flat_seven
-  }
-
-  if scanner.eat("6") {
-    stack.top = :six
-    if scanner.eat("-9") { stack.colors = [:two] }  // This dash is the slash of 6/9, and no flat.
-  } else if scanner.eat("7") {
-    stack.top = seventh
-  } else if scanner.eat("9") {
-    stack.top = seventh
-    stack.colors = [:two]
-  } else if scanner.eat("11") {
-    stack.top = seventh
-    stack.colors = [:two, :four]
-    if triad is :major and not is_major { stack.third = :four }  // C11 is played as C9sus4.
-  } else if scanner.eat("13") {
-    stack.top = seventh
-    stack.colors = [:two, :six]
-  } else if has_triangle or (is_major and stack.third == :flat_three) {
-    stack.top = seventh
-  } else if triad is :major and scanner.eat("5") {
-    stack.third = none
-  }
-
-  // A minor 9th, 11th or 13th may name its seventh afterwards, as in Cm9(maj7).
-  if triad is :minor
-      and stack.top == :flat_seven
-      and stack.colors.has(:two)
-      and eat_major_seven(edit scanner) {
-    stack.top = :seven
-  }
-
-  stack
+  if triad is :half_diminished { return Stack { ..plain, top: triad.seventh } }
+  if triad is :major and scanner.eat("5") { return Stack { ..plain, third: none } }
+  plain
 }
 
 table Color     | spellings: Str  | degree: Degree {
