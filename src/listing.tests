@@ -1,13 +1,11 @@
-import ./chart
-import ./form
 import ./note { Job }
 import ./rows { Row, rows_in }
-import ./samples { Change, Few, SampleChart, SampleKeys }
+import ./samples { Change, Few, SampleChart, SampleKeys, beats_of }
 
 fn sample(pitch: Pitch, job: Job) -> Note { Note { pitch, job } }
 
 test "each row names its note and explains its job" {
-  beats = form.beats(chart.parse("|: 2/4 C7 |1. D♭/F :|2. G7"))
+  beats = beats_of("|: 2/4 C7 |1. D♭/F :|2. G7")
   first: List<Note> = [
     sample(36, :chord_note(:root)),
     sample(40, :chord_note(:three)),
@@ -38,18 +36,17 @@ test "each row names its note and explains its job" {
 }
 
 test "the last note of all is left to ring" {
-  expect chorus_text(form.beats(chart.parse("1/4 C")), [[sample(36, :chord_note(:root))]], 0)
+  expect chorus_text(beats_of("1/4 C"), [[sample(36, :chord_note(:root))]], 0)
     .ends_with("root of C, left to ring\n")
 }
 
 test "a repeat of one bar is announced too" {
   root = sample(36, :chord_note(:root))
-  expect chorus_text(form.beats(chart.parse("1/4 C :|")), [[root, root]], 0)
-    .contains("(repeat from bar 1)")
+  expect chorus_text(beats_of("1/4 C :|"), [[root, root]], 0).contains("(repeat from bar 1)")
 }
 
 test "a moved chorus is headed by its distance from the typed chart, from down 5 to up 6" {
-  beats = form.beats(chart.parse("1/4 C"))
+  beats = beats_of("1/4 C")
   keys = Keys { step: 5 }
   choruses = line.plan(beats, 13, 1, keys)
   expect List.filled_by(13, index => copy chorus_text(beats, choruses, index, keys).lines()[1]) == [
@@ -136,7 +133,7 @@ test "on any chart, each row has the planned note, and tells the truth about it 
   some_keys: SampleKeys,
 ) {
   keys = each(Keys {}, some_keys.keys())
-  beats = form.beats(chart.parse(samples.chart_text(bars) + if is_repeated { " :|" } else { "" }))
+  beats = beats_of(samples.chart_text(bars) + if is_repeated { " :|" } else { "" })
   choruses = line.plan(beats, chorus_count, seed, keys)
   notes = choruses.flat_map(chorus => chorus)
   rows = List

@@ -1,10 +1,9 @@
-import ./chart
-import ./form
+import ./samples { beats_of }
 import ./scale
 
 // The job of a pitch on one beat of the chart, counted from 1.
 fn job_at(text: Str, beat: Int, pitch: Pitch, next: Pitch?) -> Job? {
-  contexts = scale.contexts(form.beats(chart.parse(text)))
+  contexts = scale.contexts(beats_of(text))
   job_of(contexts[beat - 1], pitch, contexts[beat % contexts.size].beat, next)
 }
 

@@ -1,5 +1,10 @@
-// Generated charts, whose notes are known without the help of the code that's being tested.
+// Charts for the tests. A generated one's notes are known without the code that's being tested.
+import ./chart
+import ./form { Beat }
 import ./key { Horn, Keys, Move }
+
+// The beats of one chorus of the chart.
+pub fn beats_of(text: Str) -> List<Beat> { form.beats(chart.parse(text)) }
 
 // Each chord's notes are written out by hand, in half steps above its root.
 pub table Quality | suffix: Str | notes: List<Int> {

@@ -1,10 +1,8 @@
-import ./chart
-import ./form
-import ./samples { Change, Key, Quality }
+import ./samples { Change, Key, Quality, beats_of }
 
 // Spells the whole scale of the chart's first chord.
 fn first_scale(text: Str) -> Text {
-  context = contexts(form.beats(chart.parse(text)))[0]
+  context = contexts(beats_of(text))[0]
   chord = context.beat.chord
   degrees = [Degree.root] + chord.tones + context.steps
   degrees.sorted_by(degree => Int(degree)).map(degree => chord.root.above(degree).text()).join(" ")
@@ -67,7 +65,7 @@ test "whatever comes next, a plain chord's scale has each letter once, but for a
 
     for root in "C Db D Eb E F F# G Ab A Bb B".words() {
       for next_quality in ["", "m", "7", "m7b5", "dim7"] {
-        context = contexts(form.beats(chart.parse("C{quality} | {root}{next_quality}")))[0]
+        context = contexts(beats_of("C{quality} | {root}{next_quality}"))[0]
         degrees = ([Degree.root] + context.beat.chord.tones + context.steps).sorted_by(
           degree => degree.half_steps
         )
@@ -116,7 +114,7 @@ table Alteration | text: Str | names: List<Int> | rules_out: List<Int> {
 
 // The notes that the bass may rest on or pass through, in half steps above the first chord's root.
 fn first_notes(text: Str) -> List<Int> {
-  context = contexts(form.beats(chart.parse(text)))[0]
+  context = contexts(beats_of(text))[0]
   (context.beat.chord.tones + context.steps).map(degree => Int(degree.half_steps))
 }
 
@@ -183,7 +181,7 @@ type HeldChords = List<Held> where 1 <= it.size <= 6
 type Meters = List<Meter> where 1 <= it.size <= 3
 
 fn steps_in(text: Str) -> List<List<Degree>> {
-  contexts(form.beats(chart.parse(text))).map(context => context.steps)
+  contexts(beats_of(text)).map(context => context.steps)
 }
 
 const enharmonics = [

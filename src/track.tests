@@ -1,9 +1,8 @@
-import ./chart
 import ./ear
-import ./form
 import ./pitch { Pitch }
+import ./samples { beats_of }
 
-fn one_bar() -> List<Beat> { form.beats(chart.parse("C")) }
+fn one_bar() -> List<Beat> { beats_of("C") }
 
 // The sound begins with four beats of count-in.
 fn render(pitches: [Pitch], tempo: Tempo) -> List<F64> { render_over(one_bar(), pitches, tempo) }
@@ -90,7 +89,7 @@ test "no note clips under the drums, even on the accent at the top of a chorus" 
 // swung note s, and a capital is an accent. A stroke is only heard if it's on exactly the right
 // sample.
 fn drums(text: Str, chorus_count: Int, tempo: Tempo, swing: Int) -> Text {
-  beats = form.beats(chart.parse(text))
+  beats = beats_of(text)
   pitches = List.filled_by(beats.size * chorus_count, at => Pitch(28 + at * 11 % 28))
   sound = render_over(beats, pitches, tempo)
   sticks = [voices.sticks()]

@@ -1,11 +1,9 @@
-import ./chart
 import ./chord
-import ./form
 import ./pitch { Accidental, Degree, Letter }
-import ./samples { SampleChart }
+import ./samples { SampleChart, beats_of }
 
 fn moved_beats(text: Str, half_steps: PitchClass) -> List<Beat> {
-  beats = form.beats(chart.parse(text))
+  beats = beats_of(text)
   distance = interval(beats, half_steps)
   beats.map(beat => distance.move(beat))
 }
@@ -104,7 +102,7 @@ fn signs_after(chord: Chord, letters: Int, half_steps: Int) -> Int {
 }
 
 fn expect_as_model(text: Str, half_steps: PitchClass) {
-  typed = form.beats(chart.parse(text))
+  typed = beats_of(text)
 
   // The more letters an interval spans, the flatter it is.
   letters = List
