@@ -1,4 +1,4 @@
-import ./samples { Few, SampleChart, SampleKeys, beats_of, chart_text }
+import ./samples { Few, SampleBar, SampleChart, SampleKeys, beats_of, chart_text }
 
 const blues: Str = embed "../charts/blues.txt"
 const standard: Str = embed "../charts/minor-standard.txt"
@@ -101,26 +101,63 @@ test "it makes long climbs and descents, even when the chord stands still" {
   expect climbs >= 3 and descents >= 3
 }
 
-test "no bar is played as it was one chorus earlier" (bars: SampleChart, seed: Int) {
-  choruses = plan(beats_of(chart_text(bars)), 3, seed)
-  pitches = choruses.map(chorus => chorus.map(note => note.pitch))
-  var start = 0
-  for bar in bars {
-    end = start + bar.sum(change => change.beats)
-    expect pitches[0][start..end] != pitches[1][start..end]
-    expect pitches[1][start..end] != pitches[2][start..end]
-    start = end
+// Plans the chart, and returns each chorus's pitches.
+fn pitches_of(
+  text: Str,
+  chorus_count: Count,
+  seed: Int = 1,
+  keys: Keys = Keys {},
+  floor: Floor = 28,
+) -> List<List<Int>> {
+  plan(beats_of(text), chorus_count, seed, keys, floor)
+    .map(chorus => chorus.map(note => Int(note.pitch)))
+}
+
+fn is_another_route(before: [Int], after: [Int], step: Int) -> Bool {
+  after != before and after != before.map(pitch => pitch + step)
+}
+
+// Lists a bar each time that it's played as in the chorus before, or just moved by the step.
+fn repeated_bars(
+  bars: SampleChart,
+  chorus_count: Count,
+  seed: Int,
+  keys: Keys = Keys {},
+  floor: Floor = 28,
+) -> List<SampleBar> {
+  pitches = pitches_of(chart_text(bars), chorus_count, seed, keys, floor)
+  var repeated = List<SampleBar>()
+  for index in 1..chorus_count {
+    step = samples.distance(keys, index) - samples.distance(keys, index - 1)
+    var start = 0
+    for bar in bars {
+      end = start + bar.sum(change => change.beats)
+      (before, after) = (pitches[index - 1][start..end], pitches[index][start..end])
+      if not is_another_route(before, after, step) { repeated.push(bar) }
+      start = end
+    }
   }
+
+  repeated
+}
+
+test "no bar is played as it was one chorus earlier" (bars: SampleChart, seed: Int) {
+  expect repeated_bars(bars, 3, seed) == []
+}
+
+test "no bar is played as it was before a change of key, nor just moved by the step" (
+  bars: SampleChart,
+  seed: Int,
+  some_keys: SampleKeys,
+) {
+  expect repeated_bars(bars, 4, seed, some_keys.keys()) == []
 }
 
 test "any two choruses differ in many of their notes, and not only by octaves" {
-  choruses = plan(beats_of(each(blues, standard, waltz)), 8, 1)
+  choruses = pitches_of(each(blues, standard, waltz), 8)
   for later in 1..choruses.size {
     for earlier in 0..later {
-      changed = List.filled_by(
-        choruses[0].size,
-        at => choruses[later][at].pitch - choruses[earlier][at].pitch,
-      )
+      changed = List.filled_by(choruses[0].size, at => choruses[later][at] - choruses[earlier][at])
       expect changed.count(distance => distance % 12 != 0) * 4 >= changed.size
     }
   }
@@ -138,26 +175,6 @@ test "the bass never walks through B as a scale step under G7sus4" {
 test "a seed repeats its line, and another seed gives another" {
   beats = beats_of(blues)
   expect plan(beats, 2, 7) == plan(beats, 2, 7) and plan(beats, 2, 7) != plan(beats, 2, 8)
-}
-
-test "no bar is played as it was before a change of key, nor just moved by the step" (
-  bars: SampleChart,
-  seed: Int,
-  some_keys: SampleKeys,
-) {
-  keys = some_keys.keys()
-  choruses = plan(beats_of(chart_text(bars)), 4, seed, keys)
-  pitches = choruses.map(chorus => chorus.map(note => Int(note.pitch)))
-  for index in 1..4 {
-    step = samples.distance(keys, index) - samples.distance(keys, index - 1)
-    var start = 0
-    for bar in bars {
-      end = start + bar.sum(change => change.beats)
-      (before, after) = (pitches[index - 1][start..end], pitches[index][start..end])
-      expect after != before and after != before.map(pitch => pitch + step)
-      start = end
-    }
-  }
 }
 
 test "every scale step is one that the chart has as typed, though retyping would lose it" {
@@ -216,19 +233,9 @@ test "counted in degrees, choruses differ about as much through the keys as in o
 }
 
 test "a chorus's last note leads into the new key, mostly by step" {
-  choruses = plan(beats_of(blues), 25, 1, Keys { step: each(1, 5, -2, 6) })
-  moves = List.filled_by(24, at => (choruses[at + 1][0].pitch - choruses[at][47].pitch).abs())
+  choruses = pitches_of(blues, 25, keys: Keys { step: each(1, 5, -2, 6) })
+  moves = List.filled_by(24, at => (choruses[at + 1][0] - choruses[at][47]).abs())
   expect moves.count(move => move is 1 | 2) * 10 >= moves.size * 7 and moves.all(move => move <= 12)
-}
-
-fn pitches_above(
-  floor: Floor,
-  text: Str,
-  chorus_count: Count,
-  keys: Keys = Keys {},
-) -> List<List<Int>> {
-  plan(beats_of(text), chorus_count, 1, keys, floor)
-    .map(chorus => chorus.map(note => Int(note.pitch)))
 }
 
 const c2 = 36
@@ -236,14 +243,14 @@ const a_flat_2 = 44
 
 test "a bar whose second beat has only one note left varies on another" {
   (text, free_beat) = each(("C/E G/B Am Am/G", 2), ("C/E G/B F/A /", 3), ("C G/B F/A C/G", 0))
-  pitches = pitches_above(a_flat_2, text, 6)
+  pitches = pitches_of(text, 6, floor: a_flat_2)
   for index in 1..6 {
     expect pitches[index][1] == 47 and pitches[index][free_beat] != pitches[index - 1][free_beat]
   }
 }
 
 test "a bar of written basses varies by an octave if it has one, and otherwise repeats" {
-  pitches = pitches_above(c2, "2/4 C/E G/B | F/A G/B | C", 6)
+  pitches = pitches_of("2/4 C/E G/B | F/A G/B | C", 6, floor: c2)
   for index in 1..6 {
     expect (pitches[index][0] - pitches[index - 1][0]).abs() == 12
     expect pitches[index][1..4] == [47, 45, 47] and pitches[index][4..] != pitches[index - 1][4..]
@@ -257,24 +264,12 @@ test "above any floor, a bar varies unless it's all slash chords or chords of tw
   floor: Floor,
 ) {
   keys = each(Keys {}, some_keys.keys())
-  choruses = plan(beats_of(chart_text(bars)), 4, seed, keys, floor)
-  pitches = choruses.map(chorus => chorus.map(note => Int(note.pitch)))
-  for index in 1..4 {
-    step = samples.distance(keys, index) - samples.distance(keys, index - 1)
-    var start = 0
-    for bar in bars {
-      end = start + bar.sum(change => change.beats)
-      (before, after) = (pitches[index - 1][start..end], pitches[index][start..end])
-      has_room = bar.any(
-        change => (change.bass is none or change.beats > 1) and change.quality.notes.size >= 3
-      )
-      if has_room or floor <= a_flat_1 {
-        expect after != before and after != before.map(pitch => pitch + step)
-      }
+  repeated = repeated_bars(bars, 4, seed, keys, floor)
+  expect repeated.filter(bar => has_room(bar) or floor <= a_flat_1) == []
+}
 
-      start = end
-    }
-  }
+fn has_room(bar: SampleBar) -> Bool {
+  bar.any(change => (change.bass is none or change.beats > 1) and change.quality.notes.size >= 3)
 }
 
 // How often 48 choruses of the blues move by step, and meet a new chord on its root, as
@@ -332,10 +327,6 @@ fn ways_to_play(basses: [samples.Key], key: Int, floor: Floor) -> List<List<Int>
   ways
 }
 
-fn is_another_route(before: [Int], after: [Int], step: Int) -> Bool {
-  after != before and after != before.map(pitch => pitch + step)
-}
-
 type Basses = List<samples.Key> where 1 <= it.size <= 4
 
 test "a bar of written basses varies in every chorus, if any choice of octaves would do that" (
@@ -346,9 +337,8 @@ test "a bar of written basses varies in every chorus, if any choice of octaves w
   keys = some_keys.keys()
   floor = Floor(each(33..45))
   bar = basses.map(bass => "C/{bass.text()}").join(" ")
-  beats = beats_of("{basses.size}/4 {bar} | 1/4 C")
-  played = plan(beats, 6, seed, keys, floor)
-    .map(chorus => chorus[..basses.size].map(note => Int(note.pitch)))
+  played = pitches_of("{basses.size}/4 {bar} | 1/4 C", 6, seed, keys, floor)
+    .map(chorus => copy chorus[..basses.size])
 
   // These are the ways to play the latest chorus that a varied line could have led to.
   horn = samples.sounds_above(keys.horn)
@@ -365,10 +355,9 @@ test "a bar of written basses varies in every chorus, if any choice of octaves w
 
 test "a bar of two-note chords may part from the next chorus on two beats, if one can't do" {
   // Each chord has two notes left, and the next key's root is often one of them.
-  beats = beats_of(each("3/4 F5 Db5 C5", "2/4 Bb5 A5"))
+  text = each("3/4 F5 Db5 C5", "2/4 Bb5 A5")
   step: Move = each(-5, 7)
-  pitches = plan(beats, 12, each(1..5), Keys { step }, a_flat_2)
-    .map(chorus => chorus.map(note => Int(note.pitch)))
+  pitches = pitches_of(text, 12, each(1..5), Keys { step }, a_flat_2)
   for index in 1..12 {
     expect is_another_route(pitches[index - 1], pitches[index], step)
   }

@@ -118,48 +118,52 @@ fn first_notes(text: Str) -> List<Int> {
   (context.beat.chord.tones + context.steps).map(degree => Int(degree.half_steps))
 }
 
-test "the bass heeds every piece of a symbol, whatever follows it in the symbol or the chart" {
+// A kind of chord on C with two alterations, and what its three pieces say between them.
+data Altered { symbol: Text, named: List<Int>, ruled_out: List<Int>, takes_third: Bool }
+
+fn altered(kind: Kind, first: Alteration, second: Alteration) -> Altered {
+  Altered {
+    symbol: "C{kind.text}({first.text},{second.text})",
+    named: kind.names + first.names + second.names,
+    ruled_out: kind.rules_out + first.rules_out + second.rules_out,
+    takes_third: kind is :eleven
+      or [first, second].any(change => change is :sus_two | :sus_four | :no_third),
+  }
+}
+
+// Tries every such chord, and lists the symbols of those whose notes `is_wrong` objects to.
+fn wrong_symbols(is_wrong: fn(Altered, [Int]) -> Bool) -> List<Text> {
   // These pull the open notes of C's scale flat and sharp.
   next = each("C", "Dbmaj7", "Eb7", "D7", "E7")
-  var unheeded = List<Text>()
+  var wrong = List<Text>()
   for kind in Kind.all {
     for first in Alteration.all {
       for second in Alteration.all {
-        named = kind.names + first.names + second.names
-        ruled_out = kind.rules_out + first.rules_out + second.rules_out
-        symbol = "C{kind.text}({first.text},{second.text})"
-        notes = first_notes("{symbol} | {next}")
-
-        // Where one piece names a note that another rules out, the bass may play it or not.
-        has_wrong_note = notes.any(note => ruled_out.has(note) and not named.has(note))
-        lacks_note = named.any(note => not ruled_out.has(note) and not notes.has(note))
-        if has_wrong_note or lacks_note { unheeded.push(symbol) }
+        chord = altered(kind, first, second)
+        if is_wrong(chord, first_notes("{chord.symbol} | {next}")) { wrong.push(chord.symbol) }
       }
     }
   }
+
+  wrong
+}
+
+test "the bass heeds every piece of a symbol, whatever follows it in the symbol or the chart" {
+  unheeded = wrong_symbols((chord, notes) => {
+    // Where one piece names a note that another rules out, the bass may play it or not.
+    has_wrong_note = notes.any(note => chord.ruled_out.has(note) and not chord.named.has(note))
+    lacks_note = chord.named.any(note => not chord.ruled_out.has(note) and not notes.has(note))
+    has_wrong_note or lacks_note
+  })
 
   expect unheeded == []
 }
 
 test "a symbol that takes the third away has none in its scale, but for one that it names" {
-  next = each("C", "Dbmaj7", "Eb7", "D7", "E7")
-  var with_third = List<Text>()
-  for kind in Kind.all {
-    for first in Alteration.all {
-      for second in Alteration.all {
-        takes_third = kind is :eleven
-          or [first, second].any(change => change is :sus_two | :sus_four | :no_third)
-        if not takes_third { continue }
-
-        named = kind.names + first.names + second.names
-        symbol = "C{kind.text}({first.text},{second.text})"
-        if first_notes("{symbol} | {next}").any(note => note is 3 | 4 and not named.has(note)) {
-          with_third.push(symbol)
-        }
-      }
-    }
-  }
-
+  with_third = wrong_symbols(
+    (chord, notes) => chord.takes_third
+      and notes.any(note => note is 3 | 4 and not chord.named.has(note))
+  )
   expect with_third == []
 }
 
