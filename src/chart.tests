@@ -245,7 +245,7 @@ test "every short chart that's accepted is played as a player would read it" {
   expect accepted > 1000
 }
 
-test "a longer chart is too" (words: List<Word>) {
+test "a longer chart that's accepted is played as a player would read it" (words: List<Word>) {
   // Drops the words that would be refused, as far as a last ending could still mend the chart.
   var kept = List<Word>()
   for word in words {
@@ -313,18 +313,21 @@ type Tune = List<Part> where 1 <= it.size <= 3
 
 type Part =
   | once(Phrase)
-  | repeated(Phrase, times: Few)
+  | repeated(Phrase, times: UpToSix)
   | with_endings(Phrase, early: EarlyEndings, last: Phrase)
 
-type Few = Int where 1 <= it <= 6
-type Phrase = List<SampleBar> where 1 <= it.size <= 3
-data SampleBar { new_meter: Few?, is_copy: Bool, signs: Signs, ends_line: Bool }
+type UpToSix = Int where 1 <= it <= 6
+type Phrase = List<WrittenBar> where 1 <= it.size <= 3
+data WrittenBar { new_meter: UpToSix?, is_copy: Bool, signs: Signs, ends_line: Bool }
 type Signs = List<Symbol?> where 1 <= it.size <= 4  // A none is a slash.
 type Symbol = c | d | e | f
 
 // Each of these has a pass of its own, and `extra_passes` picks among them for any further ones.
-data EarlyEndings { phrases: List<Phrase>, extra_passes: List<Few>, meter_ahead: (Few, Layout)? }
-  where 1 <= phrases.size <= 3 and extra_passes.size <= 3
+data EarlyEndings {
+  phrases: List<Phrase>,
+  extra_passes: List<UpToSix>,
+  meter_ahead: (UpToSix, Layout)?,
+} where 1 <= phrases.size <= 3 and extra_passes.size <= 3
 
 // The ways to write a meter, M, between the last shared bar and the first ending's number.
 table Layout    | text: Str {
@@ -362,7 +365,7 @@ fn Writer.phrase(edit self, phrase: Phrase) -> List<Text> {
   beats
 }
 
-fn Writer.bar(edit self, bar: SampleBar) {
+fn Writer.bar(edit self, bar: WrittenBar) {
   @bar_count += 1
   if bar.new_meter is some(meter) {
     @meter = meter

@@ -14,13 +14,13 @@ test "each kind of chord has its own notes, however it's written" {
   expect spelled(each("Cdim", "Co", "C°")) == "C Eb Gb"
 }
 
-test "sevenths" {
+test "a seventh chord has its own notes, however it's written" {
   expect spelled(each("Bbmaj7", "BbM7", "Bbma7", "B♭Δ", "Bb^7")) == "Bb D F A"
   expect spelled(each("F#m7b5", "F♯ø", "F#ø7", "F#-7(b5)", "F#h7")) == "F# A C E"
   expect spelled(each("Cm(maj7)", "CmM7", "C-Δ", "Cminmaj7", "Cm(maj)")) == "C Eb G B"
 }
 
-test "sixths, suspensions and altered fifths" {
+test "sixths, suspensions and altered fifths have their own notes" {
   expect spelled("G7") == "G B D F"
   expect spelled("Bdim7") == "B D F Ab"
   expect spelled("Am6") == "A C E F#"
@@ -31,7 +31,7 @@ test "sixths, suspensions and altered fifths" {
   expect spelled(each("C7#5", "C+7", "C7+", "Caug7")) == "C E G# Bb"
 }
 
-test "extensions" {
+test "a 9th, an 11th or a 13th is a color above the chord's tones" {
   expect spelled("C9") == "C E G Bb +D"
   expect spelled("Cmadd9") == "C Eb G +D"
   expect spelled("Cm11") == "C Eb G Bb +D +F"
@@ -60,14 +60,14 @@ test "a 9, an 11 or a 13 has the seventh that a 7 would, over the same triad" {
   if prefix != "C" { expect spelled("{prefix}11") == "{notes} +D +F" }
 }
 
-test "each way to write a triad or a major seventh" {
+test "each way to write a triad or a major seventh gives its notes" {
   expect spelled("C{each("min", "Min", "MIN", "mi", "Mi", "MI", "m", "-", "−")}7") == "C Eb G Bb"
   expect spelled("C{each("dim", "o", "°", "º")}7") == "C Eb Gb A"
   expect spelled("C{each("ø", "Ø", "h")}") == "C Eb Gb Bb"
   expect spelled("C{each("Δ", "∆", "△", "^")}") == "C E G B"
 }
 
-test "each way to write maj, which never makes a chord minor" {
+test "no way to write maj makes a chord minor" {
   major = each("maj", "Maj", "MAJ", "ma", "Ma", "MA", "M")
   expect spelled("C{major}{each("9", "11", "13")}").starts_with("C E G B +D")
   expect spelled("C{major}7") == "C E G B"
@@ -198,7 +198,7 @@ test "a fake book's symbol is the usual one's chord, on any root and whatever fo
   expect misread == []
 }
 
-test "symbols that only look like those keep their own notes" {
+test "symbols that only look like a fake book's keep their own notes" {
   expect spelled("Gsus2") == "G A D"
   expect spelled(each("Gsus4(9)", "Gsus(9)", "Gsusadd9")) == "G C D +A"
   expect spelled(each("Gsus4(11)", "Gsus(11)")) == "G C D +C"
@@ -209,6 +209,6 @@ test "symbols that only look like those keep their own notes" {
   expect parse(each("Cm7(maj7)", "C7(maj7)", "Cm9(maj)", "Gsus47")) is none
 }
 
-test "anything else is refused" {
+test "text that isn't a chord symbol is refused" {
   expect parse(each("", "H7", "c7", "C8", "C/", "C/H", "C/E7", "Cmajor7", "N.C.", "D.C.")) is none
 }

@@ -68,14 +68,14 @@ test "the line walks: mostly by step, seldom repeating a note, and never leaping
   for at in 0..line.notes.size - 1 { expect line.move(at) <= 12 }
 }
 
-test "it mixes chord notes, scale steps and approaches" {
+test "the line mixes chord notes, scale steps and approaches" {
   line = perform_in_keys(each(blues, standard))
   expect line.percent(at => line.notes[at].job is :chord_note(_)) >= 45
   expect line.percent(at => line.notes[at].job is :scale_step(_)) >= 8
   expect line.percent(at => line.notes[at].job is :approach(_)) >= 10
 }
 
-test "it steers into most chords by step, and lands on most of their roots" {
+test "the line steers into most chords by step, and lands on most of their roots" {
   line = perform_in_keys(each(blues, standard))
   starts = line.percent(at => line.beats[at + 1].starts_chord)
   expect line.percent(at => line.beats[at + 1].starts_chord and line.move(at) <= 2) * 10
@@ -87,7 +87,7 @@ test "it steers into most chords by step, and lands on most of their roots" {
   expect line.notes[0].job == :chord_note(:root) and line.notes.last()?.job == :chord_note(:root)
 }
 
-test "it makes long climbs and descents, even when the chord stands still" {
+test "the line makes long climbs and descents, even when the chord stands still" {
   line = perform_in_keys(each(blues, standard, "|: Dm7 :| x12"))
   heights = line.notes.chunks(4).map(bar => bar.sum(note => note.pitch) / 4)
   var climbs = 0, descents = 0
@@ -315,7 +315,7 @@ test "above a floor, the line still walks, and climbs and descends through the r
 }
 
 // Every way to play those notes in that key, from the floor to G3.
-fn ways_to_play(basses: [samples.Key], key: Int, floor: Floor) -> List<List<Int>> {
+fn ways_to_play(basses: [samples.NoteName], key: Int, floor: Floor) -> List<List<Int>> {
   var ways: List<List<Int>> = [[]]
   for bass in basses {
     pitches = List
@@ -327,7 +327,7 @@ fn ways_to_play(basses: [samples.Key], key: Int, floor: Floor) -> List<List<Int>
   ways
 }
 
-type Basses = List<samples.Key> where 1 <= it.size <= 4
+type Basses = List<samples.NoteName> where 1 <= it.size <= 4
 
 test "a bar of written basses varies in every chorus, if any choice of octaves would do that" (
   basses: Basses,

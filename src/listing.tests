@@ -70,8 +70,8 @@ test "a moved chorus is headed by its distance from the typed chart, from down 5
 data Place { bar: Int, beat: Int, change: Change, is_start: Bool }
 
 // Finds the spelling that the listing chose, once it has checked that it's the right note.
-fn moved_note(typed: samples.Key, half_steps: Int, listed: Str) -> samples.Key {
-  name = samples.key_named(listed)
+fn moved_note(typed: samples.NoteName, half_steps: Int, listed: Str) -> samples.NoteName {
+  name = samples.note_named(listed)
   expect (name.class() - typed.class() - half_steps) % 12 == 0
   if half_steps % 12 == 0 { typed } else { name }
 }
@@ -107,7 +107,7 @@ const octaves = ascii_set("123")
 // Returns the words for the note's job, once it has checked that they're true of the row's note.
 fn checked_role(place: Place, row: Row, job: Job) -> Text {
   change = place.change
-  interval = (samples.key_named(row.note).class() - change.root.class()).floor_mod(12)
+  interval = (samples.note_named(row.note).class() - change.root.class()).floor_mod(12)
   match job {
     :bass_note => {
       expect change.bass?.text() == row.note.trim_chars(octaves)
@@ -157,7 +157,7 @@ test "on any chart, each row has the planned note, and tells the truth about it 
     if keys.horn is :concert {
       expect samples.pitch_named(row.note) == notes[at].pitch and row.sounds == ""
     } else {
-      written = samples.key_named(row.note)
+      written = samples.note_named(row.note)
       expect row.note == written.text()
       expect (written.class() + samples.sounds_above(keys.horn)) % 12 == notes[at].pitch % 12
       expect samples.pitch_named(row.sounds) == notes[at].pitch

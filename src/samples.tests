@@ -41,21 +41,21 @@ table Sign | text: Str {
   flat     | "b"
 }
 
-pub data Key { letter: Letter, sign: Sign }
+pub data NoteName { letter: Letter, sign: Sign }
 
-pub fn Key.text(self) -> Text { "{@letter.name.upper_ascii()}{@sign.text}" }
+pub fn NoteName.text(self) -> Text { "{@letter.name.upper_ascii()}{@sign.text}" }
 
-pub fn Key.class(self) -> Int { pitch_named("{@text()}0") % 12 }
+pub fn NoteName.class(self) -> Int { pitch_named("{@text()}0") % 12 }
 
 // The note that a symbol begins with.
-pub fn key_named(symbol: Str) -> Key {
+pub fn note_named(symbol: Str) -> NoteName {
   letter = Letter.from_name(symbol[..1].lower_ascii()) else panic("a symbol begins with a letter")
   sign = Sign.all.last_where(sign => symbol[1..].starts_with(sign.text)) else :natural
-  Key { letter, sign }
+  NoteName { letter, sign }
 }
 
 pub type Few = Int where 1 <= it <= 3
-pub data Change { root: Key, quality: Quality, bass: Key?, beats: Few }
+pub data Change { root: NoteName, quality: Quality, bass: NoteName?, beats: Few }
 pub type SampleBar = List<Change> where 1 <= it.size <= 3
 pub type SampleChart = List<SampleBar> where 1 <= it.size <= 6
 
@@ -101,5 +101,5 @@ pub fn sounds_above(horn: Horn) -> Int {
     :tenor | :soprano => "Bb"
   }
 
-  key_named(written_c).class()
+  note_named(written_c).class()
 }

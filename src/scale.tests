@@ -1,4 +1,4 @@
-import ./samples { Change, Key, Quality, beats_of }
+import ./samples { Change, NoteName, Quality, beats_of }
 
 // Spells the whole scale of the chart's first chord.
 fn first_scale(text: Str) -> Text {
@@ -201,7 +201,7 @@ const enharmonics = [
 ]
 
 test "both spellings of a bass give the same scales, under any chord and beside any other" (
-  root: Key,
+  root: NoteName,
   next: Change,
 ) {
   for quality in Quality.all {

@@ -76,7 +76,7 @@ test "a moved symbol reads back as the moved chord, whatever its root and the re
   }
 }
 
-// A model of the ticket's words, which moves notes by letters and knows nothing of fifths.
+// A model of the rule for spelling a moved chart. It goes by letters, and knows nothing of fifths.
 data Spelled { letter: Int, sharps: Int }
 
 const naturals = [0, 2, 4, 5, 7, 9, 11]
@@ -122,7 +122,7 @@ test "any chart is spelled as the model spells it" (bars: SampleChart) {
   for half_steps in 1..12 { expect_as_model(samples.chart_text(bars), half_steps) }
 }
 
-test "so is each chord by itself, however far round the circle it was typed" {
+test "a lone chord is spelled as the model spells it, however far round the circle it was typed" {
   root = Name { letter: each(Letter.all), accidental: each(Accidental.all) }
   for quality in samples.Quality.all {
     for half_steps in 1..12 { expect_as_model("{root.text()}{quality.suffix}", half_steps) }

@@ -79,7 +79,7 @@ test "the README's blues for alto goes through all twelve keys" with scenarios {
     listed = run_command("--horn alto --step 5 --choruses 12 -t 1000", input: alto_blues).stdout
     tops = rows_in(listed).filter(row => row.bar == "1")
     expect tops.map(top => top.chord).join(" ") == "G7 C7 F7 Bb7 Eb7 Ab7 Db7 F#7 B7 E7 A7 D7"
-    expect tops.map(top => samples.key_named(top.sounds).text()).join(" ")
+    expect tops.map(top => samples.note_named(top.sounds).text()).join(" ")
       == "Bb Eb Ab Db Gb B E A D G C F"
   })
 }
