@@ -2,6 +2,7 @@
 must only panic explicitly
 
 import scan { Scanner }
+import ./chord { Chord }
 import ./form { Bar, Count, Ending, Passes, Section, Slot }
 import ./tokens { Barline, Sign, Token }
 
@@ -77,7 +78,7 @@ fn BarReader.finish(edit self) -> Bar? {
 data Gap { after: Barline, has_meter: Bool = false }
 
 // Whether a gap with no chords is a bar that was left blank, if this barline ends it.
-fn Gap.is_bar(self, next: Barline) -> Bool {
+fn Gap.is_blank_bar(self, next: Barline) -> Bool {
   closes = (@after.repeats or @after.is_double) and not @after.opens
 
   // A meter may stand by itself where a section ends, or a repeat begins.
@@ -99,7 +100,7 @@ type Place =
 const ending_is_due = "an ending that goes back with :| has to be followed by the next ending"
 
 type ChartReader {
-  bar: BarReader = BarReader {},
+  bar_reader: BarReader = BarReader {},
   place: Place = :in_plain_bars,
   body: List<Bar> = [],  // of the section that's being read
   endings: List<Ending> = [],
@@ -111,11 +112,11 @@ type ChartReader {
 
 fn ChartReader.read(edit self, take sign: Sign) {
   match sign {
-    :chord(chord) => @bar.add(Slot { chord, is_held: false })
-    :hold => @bar.hold()
-    :same_bar => @bar.copy_previous()
+    :chord(chord) => @bar_reader.add(Slot { chord, is_held: false })
+    :hold => @bar_reader.hold()
+    :same_bar => @bar_reader.copy_previous()
     :meter(meter) => {
-      @bar.set_meter(meter)
+      @bar_reader.set_meter(meter)
       if edit @gap is some(gap) { gap.has_meter = true }
     }
     :ending(passes) => @start_ending(passes)
@@ -128,7 +129,7 @@ fn ChartReader.read(edit self, take sign: Sign) {
 }
 
 fn ChartReader.end_bar(edit self) {
-  bar = @bar.finish() else return
+  bar = @bar_reader.finish() else return
   match @place {
     :in_plain_bars | :in_repeat => @body.push(bar)
     :in_ending => @endings[@endings.size - 1].bars.push(bar)
@@ -137,7 +138,7 @@ fn ChartReader.end_bar(edit self) {
 }
 
 fn ChartReader.read_barline(edit self, barline: Barline) {
-  if @bar.is_empty() and @gap is some(gap) and gap.is_bar(barline) {
+  if @bar_reader.is_empty() and @gap is some(gap) and gap.is_blank_bar(barline) {
     fail mistake("this bar is empty: write % to play the one before it again")
   }
 
@@ -176,7 +177,7 @@ fn ChartReader.go_back(edit self, times: Count?) {
 }
 
 fn ChartReader.start_ending(edit self, take passes: Passes) {
-  if not @bar.is_empty() {
+  if not @bar_reader.is_empty() {
     fail mistake("an ending's number goes at the start of a bar")
   }
 
@@ -187,12 +188,12 @@ fn ChartReader.start_ending(edit self, take passes: Passes) {
       }
 
       // A meter that's ahead of the first ending's number is for every ending.
-      if @bar.meter.take() is some(meter) { @bar.lead.meter = meter }
-      @before_endings = @bar.lead
+      if @bar_reader.meter.take() is some(meter) { @bar_reader.lead.meter = meter }
+      @before_endings = @bar_reader.lead
     }
     :in_ending => fail mistake("the ending before this one needs a :|")
     // A later ending follows the bar that's played before it, and not the one that's written there.
-    :between_endings => @bar.lead = @before_endings
+    :between_endings => @bar_reader.lead = @before_endings
   }
 
   @endings.push(Ending { passes, bars: [] })
@@ -269,7 +270,7 @@ fn refuse_labels(all: [Token], scanner: Scanner) {
   for at, token in all[..last_barline] {
     :chord(chord) = token.sign else continue
     is_alone = (at == 0 or all[at - 1].sign is :line_end) and all[at + 1].sign is :line_end
-    if is_alone and chord.symbol.size == 1 {
+    if is_alone and is_bare_letter(chord) {
       fail scanner.error_at(
         token.offset,
         "this letter could be a label or a chord: write # {chord.symbol} for a label, or | {chord.symbol} | for a bar",
@@ -277,6 +278,9 @@ fn refuse_labels(all: [Token], scanner: Scanner) {
     }
   }
 }
+
+// Every symbol begins with its root's letter, so one of a single byte has nothing else.
+fn is_bare_letter(chord: Chord) -> Bool { chord.symbol.size == 1 }
 
 pub fn parse(typed: Str) -> List<Section> {
   text = tokens.with_plain_line_ends(typed)

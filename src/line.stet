@@ -62,7 +62,7 @@ pub fn plan(
   var rng = random.new(seed)
   typed = scale.contexts(beats)
   aims = contour.draw(beats.size * chorus_count, floor, edit rng)
-  barred = variety.look_ahead(beats, chorus_count, keys, floor)
+  closed_ahead = variety.look_ahead(beats, chorus_count, keys, floor)
   var choruses = List.filled(chorus_count, List<Note>())
   for index in reverse 0..chorus_count {
     invariant every done in index..chorus_count {
@@ -96,7 +96,7 @@ pub fn plan(
     rooms = variety.rooms(
       contexts,
       floor,
-      barred[index],
+      closed_ahead[index],
       chorus_after(choruses, index),
       keys.step_after(index),
     )

@@ -13,18 +13,23 @@ pub spec fn has_choice(beat: Beat) -> Bool {
   }
 }
 
-// A pitch that's closed to a beat, for some of a chorus's beats.
-pub type Barred = Map<Int, Pitch>
+// For some of a chorus's beats, a pitch that `look_ahead` has closed before any note is planned.
+pub type ClosedAhead = Map<Int, Pitch>
 
 // The line is planned backward, so it's for the earlier chorus to differ. But a high floor can
 // leave a bar of written basses only one way to be played, and then the later chorus has to give
 // way.
-pub fn look_ahead(beats: [Beat], chorus_count: Count, keys: Keys, floor: Floor) -> List<Barred> {
+pub fn look_ahead(
+  beats: [Beat],
+  chorus_count: Count,
+  keys: Keys,
+  floor: Floor,
+) -> List<ClosedAhead> {
   claim result.size == chorus_count
-  claim every chorus in result { may_bar_all(beats, floor, chorus) }
+  claim every chorus in result { may_close_all(beats, floor, chorus) }
 
-  var barred = List.filled(chorus_count, Barred())
-  if floor <= pitch.two_octave_floor { return barred }
+  var closed_ahead = List.filled(chorus_count, ClosedAhead())
+  if floor <= pitch.two_octave_floor { return closed_ahead }
   for start, downbeat in beats {
     if downbeat.number != 1 { continue }
     bar = beats[start..start + downbeat.meter]
@@ -34,7 +39,7 @@ pub fn look_ahead(beats: [Beat], chorus_count: Count, keys: Keys, floor: Floor) 
     for index in 1..chorus_count {
       var later = basses(bar, keys.sounding(index), floor)
       if way_out(earlier, later, keys.step_after(index - 1)) is some((at, pitch)) {
-        barred[index][start + at] = pitch
+        closed_ahead[index][start + at] = pitch
         later[at].retain(other => other != pitch)
       }
 
@@ -42,7 +47,7 @@ pub fn look_ahead(beats: [Beat], chorus_count: Count, keys: Keys, floor: Floor) 
     }
   }
 
-  barred
+  closed_ahead
 }
 
 // Lists each beat's written bass in every octave that's left of it.
@@ -75,12 +80,12 @@ fn way_out(earlier: [List<Pitch>], later: [List<Pitch>], step: Move) -> (Int, Pi
 pub fn rooms(
   contexts: [Context],
   floor: Floor,
-  barred: Barred,
+  closed_ahead: ClosedAhead,
   following: [Note],
   step: Move,
 ) -> List<Room> {
-  proved require every at, pitch in barred {
-    0 <= at < contexts.size and may_bar(contexts[at].beat, floor, pitch)
+  proved require every at, pitch in closed_ahead {
+    0 <= at < contexts.size and may_close(contexts[at].beat, floor, pitch)
   }
 
   claim result.size == contexts.size
@@ -92,17 +97,19 @@ pub fn rooms(
 
   var all = List.filled_by(contexts.size, at => Room {
     floor,
-    closed: if barred.get(at) is some(pitch) { [pitch] } else { [] },
+    closed: if closed_ahead.get(at) is some(pitch) { [pitch] } else { [] },
   })
 
-  prove every at, here in contexts { is_sound(here, floor, all[at], following.get(at), step) } by {
+  prove every at, here in contexts {
+    is_open_enough(here, floor, all[at], following.get(at), step)
+  } by {
     has_bottom_note(here.beat, all[at])
   }
 
   if following.is_empty() { return all }
   for start, here in contexts {
     // However many pitches have been closed, no beat is left without a note.
-    invariant are_sound(contexts, floor, all, following, step)
+    invariant are_open_enough(contexts, floor, all, following, step)
     invariant every done in 0..start {
       is_parted(contexts, floor, all, following, 0, done)
         and is_parted(contexts, floor, all, following, step, done)
@@ -201,13 +208,13 @@ fn is_copy(earlier: [Note], later: [Note], step: Move) -> Bool {
 
 // The rest is for the proofs.
 
-// Only a written bass is barred, and only where it has another octave.
-pub spec fn may_bar(beat: Beat, floor: Floor, barred: Int) -> Bool {
-  floor > pitch.two_octave_floor and beat.starts_on_bass() and pitch.has_other_octave(barred, floor)
+// Only a written bass is closed ahead, and only where it has another octave.
+pub spec fn may_close(beat: Beat, floor: Floor, closed: Int) -> Bool {
+  floor > pitch.two_octave_floor and beat.starts_on_bass() and pitch.has_other_octave(closed, floor)
 }
 
-pub spec fn may_bar_all(beats: [Beat], floor: Floor, barred: Barred) -> Bool {
-  every at, pitch in barred { 0 <= at < beats.size and may_bar(beats[at], floor, pitch) }
+pub spec fn may_close_all(beats: [Beat], floor: Floor, closed_ahead: ClosedAhead) -> Bool {
+  every at, pitch in closed_ahead { 0 <= at < beats.size and may_close(beats[at], floor, pitch) }
 }
 
 spec fn is_closed(rooms: [Room], following: [Note], shift: Int, at: Int) -> Bool {
@@ -276,10 +283,10 @@ proof fn has_spare_note(beat: Beat, room: Room, later: Int, step: Move) {
   }
 }
 
-// Every floor leaves the chord's bottom note, in an octave that isn't barred.
+// Every floor leaves the chord's bottom note, in an octave that isn't closed.
 proof fn has_bottom_note(beat: Beat, room: Room) {
   require room.closed.size <= 1
-    and every barred in room.closed { may_bar(beat, room.floor, barred) }
+    and every closed in room.closed { may_close(beat, room.floor, closed) }
   claim has_note(beat, room)
 
   low = first_above(room.floor, beat.chord.bottom(), :root)
@@ -288,7 +295,7 @@ proof fn has_bottom_note(beat: Beat, room: Room) {
 
 // Whether the room has a note. If its bar may depend on it to vary, it has lost only what the
 // `later` chorus would repeat.
-spec fn is_sound(here: Context, floor: Floor, room: Room, later: Note?, step: Int) -> Bool {
+spec fn is_open_enough(here: Context, floor: Floor, room: Room, later: Note?, step: Int) -> Bool {
   room.floor == floor
     and has_note(here.beat, room)
     and (not (floor <= pitch.two_octave_floor or has_choice(here.beat))
@@ -297,15 +304,16 @@ spec fn is_sound(here: Context, floor: Floor, room: Room, later: Note?, step: In
       })
 }
 
-spec fn are_sound(
+spec fn are_open_enough(
   contexts: [Context],
   floor: Floor,
   rooms: [Room],
   following: [Note],
   step: Int,
 ) -> Bool {
-  rooms.size == contexts.size
-    and every at, here in contexts { is_sound(here, floor, rooms[at], following.get(at), step) }
+  rooms.size == contexts.size and every at, here in contexts {
+    is_open_enough(here, floor, rooms[at], following.get(at), step)
+  }
 }
 
 proof fn have_spare_notes(
@@ -315,7 +323,7 @@ proof fn have_spare_notes(
   following: [Note],
   step: Move,
 ) {
-  require are_sound(contexts, floor, rooms, following, step)
+  require are_open_enough(contexts, floor, rooms, following, step)
   claim every at, here in contexts {
     if following.get(at) is some(later)
         and (floor <= pitch.two_octave_floor or has_choice(here.beat)) {
