@@ -1,15 +1,20 @@
 # walkbass
 
-A bass player to practice with. Give it a chord chart, a tempo and a number of choruses. It saves a
-WAV of a plucked walking bass with a light cymbal, and prints a listing of each note's job. The line
-steers toward each coming chord, climbs and descends over several bars, and takes a different route
-on every chorus.
+walkbass is a bass player to practice with. You give it a chord chart, a tempo and a number of
+choruses, which are trips through the tune. It saves a WAV file of a plucked walking bass with a
+light cymbal, and prints a listing that explains each note's job. The line steers toward each coming
+chord, climbs and descends over several bars, and takes a different route on every chorus.
+
+## Making a track
+
+Build the program from this folder, and then give it a chart:
 
     stet build -o tmp/walkbass
-    tmp/walkbass charts/blues.txt --tempo 140 --choruses 5 --out blues.wav
     echo '|: Dm7 | G7 |1. Cmaj7 | A7 :|2. C6 | % |]' | tmp/walkbass --tempo 132 --choruses 2
 
-The last of those saves practice.wav, and its listing begins:
+That saves the track as practice.wav, which you can open in any audio player. The track starts with
+a bar of clicks, and a louder cymbal marks the top of each chorus. The listing has a row for each
+beat, where the `o` plots the note from low on the left to high on the right. It begins like this:
 
     2 choruses of 8 bars at tempo 132, with seed 1
 
@@ -21,27 +26,59 @@ The last of those saves practice.wav, and its listing begins:
            4         Ab1   .   o       .           .     half-step approach down to G1, the root of G7
       2    1  G7     G1    .  o        .           .     root of G7
 
-The defaults are tempo 120 and 3 choruses. `--seed 2`, or any other number, gives another line. The
-track starts with a bar of clicks, and a louder cymbal marks the top of each chorus.
+A chart can also come from a file, and `--out` gives the track another name:
 
-The track only replaces a file that's empty or is a WAV. An interrupted save may leave a hidden,
-unfinished file beside the track, until that track is next saved.
+    tmp/walkbass charts/blues.txt --tempo 140 --choruses 5 --out blues.wav
 
-It exits with 1 for a mistake in the chart, and with 3 if it can't write its output. It exits with 2
-for a bad option, an unreadable chart, a track that's too long, a chart that can't be varied above
-`--lowest`, or a file of the track's name that isn't a WAV.
+Unless you say otherwise, the tempo is 120 and there are 3 choruses. The same command always gives
+the same line, so add `--seed 2`, or any other number, for another. `--help` lists every option.
+
+## Writing a chart
+
+A chart is plain text, and charts/ has four examples. Put spaces between the signs, and write the
+chords in concert pitch, unless you name your horn.
+
+    C | Dm7 G7         These are two bars. Chords share a bar equally, and a line's end ends a bar.
+    C / / G7           A slash holds the chord, so C has three beats and G7 has one.
+    C | %              A percent sign plays the bar before again.
+    3/4 C              A meter, in quarter notes, holds from here on. A chart starts in 4/4.
+    |: C | F :|        A repeat is played twice, or three times if it ends with :| x3.
+    |: C |1. F :|2. G  Endings are numbered. One that's played on two passes is written 1,2.
+    || and |]          These are double barlines.
+    # Blues in F       A line that starts with # is a comment.
+
+Chords are written the usual ways, such as `Bb`, `F#m7`, `C-7`, `Ebmaj7`, `CΔ`, `Am7b5`, `Aø`,
+`Bdim7`, `C+`, `G7sus4`, `C6/9`, `Cm(maj7)`, `D7(b9,#11)`, `G7alt` and `C/E`. A fake book's `Gsus9`,
+`C6-9`, `Cmi(ma7)`, `Cm9(maj7)` and `CMadd9` are read too. A letter with two flats or two sharps
+after it is refused, so for `Bbb6` write `A6` or `Bb(b6)`. D.C., D.S. and codas have to be written
+out.
+
+A line with nothing but one letter from A to G, apart from blanks, is refused if any later line has
+a barline outside a comment, since it could be a section's label. Write `# A` for a label, or
+`| A |` for a bar. Any other lone letter is a bar.
+
+A repeat needs a bar of its own before its first ending. A meter that's written after the last
+shared bar and before the first ending's number, as in `| 3/4 1. G7`, holds for every ending and
+from there on. One after a number, as in `|1. 3/4 G7`, doesn't reach the next ending.
+
+Two barlines on one line with only blanks between them, or nothing, enclose an empty bar, which is
+refused. The one exception is a `:|`, `||` or `|]` that's followed by `|:` or by an ending's
+barline, as in `:| |:` and `:| |2.`. A count isn't a blank, so `:| x3 | F` is fine.
 
 ## Horns and keys
 
-    --horn NAME    Whose pitch the chart is written in. It's concert (the default), alto or
-                   baritone, whose written C sounds as Eb, or tenor or soprano, whose
-                   written C sounds as Bb.
-    --transpose N  Moves the whole tune N half steps, upward if positive.
-    --step N       Moves it N more after each chorus.
-    --every K      Takes that step only after every K choruses. It needs --step.
+If you play a saxophone, you can type the chart as you read it. You can also move the tune to
+another key, or through several.
 
-N is from -11 to 11, and K is 1 or more. They all combine. This takes a blues for alto round the
-cycle of fourths, through all twelve keys, with one count-in and no pause:
+    --horn NAME    This says whose pitch the chart is written in. It's concert (the default), alto
+                   or baritone, whose written C sounds as Eb, or tenor or soprano, whose
+                   written C sounds as Bb.
+    --transpose N  This moves the whole tune N half steps, upward if positive.
+    --step N       This moves it N more after each chorus.
+    --every K      This takes that step only after every K choruses. It needs --step.
+
+N is from -11 to 11, and K is 1 or more. The options all combine. This takes a blues for alto
+round the cycle of fourths, through all twelve keys, with one count-in and no pause:
 
     tmp/walkbass charts/alto-blues.txt --horn alto --step 5 --choruses 12
 
@@ -71,54 +108,39 @@ read on your horn, in each chorus's key. `sounds` and the plot show the bass's r
 
 ## A small speaker
 
-    --lowest NOTE  The lowest note that the bass may play, from E1 (the default) to Ab2.
-
-A phone blurs the deepest notes, so try this:
+A phone blurs the deepest notes. `--lowest` names the lowest note that the bass may play, from E1
+(the default) to Ab2, so try this:
 
     tmp/walkbass charts/blues.txt --lowest C2
 
-NOTE is written as in a concert listing, so Ab2 and G#2 are the same, and Cb2 is B1. It's the pitch
-that sounds, on any horn and in every key. The top is still G3, and the line climbs and descends in
-the room that's left.
+The note is written as in a concert listing, so Ab2 and G#2 are the same, and Cb2 is B1. It's the
+pitch that sounds, on any horn and in every key. The top is still G3, and the line climbs and
+descends in the room that's left.
 
 From A1 up, some notes have only one octave left, and a slash chord still begins on its written
 bass. So a bar with a slash chord on every beat may have to repeat in the next chorus, as may one
 of chords like C5 that have fewer than three notes. If a whole chorus would repeat, the command
 exits with 2, and you can ask for a lower note or for one chorus.
 
-## Charts
+## When something goes wrong
 
-charts/ has four examples. Put spaces between the signs, and write chords in concert pitch, unless
-you name your horn.
+The command prints a message, and exits with one of these codes:
+- It exits with 1 for a mistake in the chart.
+- It exits with 2 for a bad option, a chart that it can't open or read, a track that's too long for
+  a WAV file, or a file of the track's name that isn't a WAV. It also exits with 2 if `--lowest`
+  leaves so few notes that the line it planned repeats a whole chorus. With `--step`, that can
+  happen even though some other line would have varied.
+- It exits with 3 if it can't save the track or print the listing.
 
-    C | Dm7 G7         Two bars. Chords share a bar equally, and a line's end also ends a bar.
-    C / / G7           A slash holds the chord, so C has three beats and G7 has one.
-    C | %              The bar before, again.
-    3/4 C              The meter from here on, in quarter notes. It starts as 4/4.
-    |: C | F :|        A repeat. With :| x3 it's played three times.
-    |: C |1. F :|2. G  Endings. One that's played on two passes is written 1,2.
-    || and |]          Double barlines.
-    # Blues in F       A line that starts with # is a comment.
-
-A line with nothing but one letter from A to G, apart from blanks, is refused if any later line has
-a barline outside a comment, since it could be a section's label. Write `# A` for a label, or
-`| A |` for a bar. Any other lone letter is a bar.
-
-A repeat needs a bar of its own before its first ending. A meter that's written after the last
-shared bar and before the first ending's number, as in `| 3/4 1. G7`, holds for every ending and
-from there on. One after a number, as in `|1. 3/4 G7`, doesn't reach the next ending.
-
-Two barlines on one line with only blanks between them, or nothing, enclose an empty bar, which is
-refused. The one exception is a `:|`, `||` or `|]` that's followed by `|:` or by an ending's
-barline, as in `:| |:` and `:| |2.`. A count isn't a blank, so `:| x3 | F` is fine.
-
-Chords are written the usual ways, such as `Bb`, `F#m7`, `C-7`, `Ebmaj7`, `CΔ`, `Am7b5`, `Aø`,
-`Bdim7`, `C+`, `G7sus4`, `C6/9`, `Cm(maj7)`, `D7(b9,#11)`, `G7alt` and `C/E`. A fake book's `Gsus9`,
-`C6-9`, `Cmi(ma7)`, `Cm9(maj7)` and `CMadd9` are read too. A letter with two flats or two sharps
-after it is refused, so for `Bbb6` write `A6` or `Bb(b6)`. D.C., D.S. and codas have to be written
-out.
+The track only replaces a file that's empty or is a WAV. An interrupted save may leave a hidden,
+unfinished file beside the track, until that track is next saved.
 
 ## What's proved, and what's tested
+
+`stet prove` checks the proofs, which cover every input. `stet test --scripts` runs the tests, which
+try only some.
+
+### Proved
 
 The proofs begin once the chart has been read, so a "chord" here is the notes that its symbol was
 taken to mean. They hold for any bars, repeats and endings, in every key, across each change of key
@@ -164,44 +186,47 @@ The range, E1 to G3, is part of a pitch's type, so a note outside it can't exist
 that no text makes the reader's own code overflow, index out of range, or build a bar that its
 chords don't divide evenly.
 
-Checked as it runs: that the track fits in a WAV file, before anything is planned or saved, and that
-no chorus is the one before, as it was or moved by the step, before the track is saved. Outside the
-reader, an index or a sum that isn't proved safe is checked too, and would stop the command.
+### Checked as it runs
 
-Only tested:
-- Which bars, meters and repeats a chart's text means. Generated tunes are written out, and have to
-  be accepted and read back beat by beat. The order of bars is also compared with a model of a
+Before anything is planned or saved, the command checks that the track fits in a WAV file. Before
+the track is saved, it checks that no chorus is the one before, as it was or moved by the step.
+Outside the reader, an index or a sum that isn't proved safe is checked too, and would stop the
+command.
+
+### Only tested
+
+- **Reading a chart.** Generated tunes are written out, and have to be accepted and read back beat
+  by beat, with their bars, meters and repeats. The order of bars is also compared with a model of a
   player's reading, on every short chart and on generated longer ones. Every two kinds of barline
-  are tried side by side, to see that a blank bar is refused, and generated pages of lone letters,
-  to see that a label is.
-- Which notes a chord symbol means, and where each letter and degree lies. The proofs take these on
-  trust, and the tests compare them with notes that are written out by hand. Each kind of chord is
-  tried with every two alterations, to see that the bass heeds all of them, and that a sus or no3
-  chord is given no third that it doesn't spell. Every two signs are tried after every letter, to
-  see that a double flat or sharp is refused.
-- That both spellings of a slash bass give the same scale, on generated roots and neighbors.
-- That a chord of four or more whole bars has the scale that it would have alone. Generated charts
-  are compared with a model, beat by beat.
-- Taste: the choice of scales, mostly stepwise motion, the mix of jobs, the long climbs and
-  descents, how a chorus leads into a new key, and how much choruses differ, in one key or through
-  several. With `--lowest C2`, the sample blues moves by step and meets new chords on their roots
-  within 3 in 100 of as often as it does without.
-- That `--lowest E1` gives the listings that there were before the option.
-- That a bar of nothing but slash chords varies in every chorus, if any choice of octaves would do
-  that. Generated bars are compared with a search of all the choices.
-- How a moved chord is spelled. Generated charts are compared with a model in every key, and moved
-  symbols have to read back as their chords.
-- That a run in one key makes the same track as the chart retyped there, if that has the same
-  scales.
-- That another seed gives another line, and another tempo the same one.
-- The listing. On generated charts, horns and keys, each row's bar, beat, chord, note, real pitch,
-  plot, job and target are read back and compared with the plan. The headings, and the lines that
-  announce a repeat or an ending, have fixed examples.
-- The sound. The tests listen to the WAV for each listed pitch on its beat, for tuning and for
-  clipping, and for each click, cymbal, accent and hi-hat on its exact sample, in meters from 1/4 to
-  5/4.
-- That a failed save never leaves half a track under the track's name. slow/longest.sh makes the
-  longest track possible.
-- That the track only replaces an empty file or a WAV. The command looks before it plans, and again
-  once the track is written. It can't see a file that another program saves after that, while the
-  track is being synced to the disk.
+  are tried side by side, to see that a blank bar is refused. Pages of lone letters are generated,
+  to see that a label is refused too.
+- **Reading a chord.** The proofs take on trust which notes a symbol means, and where each letter
+  and degree lies. The tests compare them with notes that are written out by hand. Each kind of
+  chord is tried with every two alterations, to see that the bass heeds all of them, and that a sus
+  or no3 chord is given no third that it doesn't spell. Every two signs are tried after every
+  letter, to see that a double flat or sharp is refused.
+- **Scales.** Both spellings of a slash bass give the same scale, on generated roots and neighbors.
+  A chord of four or more whole bars has the scale that it would have alone, for which generated
+  charts are compared with a model, beat by beat. The choice of other scales has fixed examples.
+- **Taste.** Tests measure that the line moves mostly by step, mixes its jobs, makes long climbs and
+  descents, and leads into a new key. They also measure how much choruses differ, in one key or
+  through several. With `--lowest C2`, the sample blues moves by step and meets new chords on their
+  roots within 3 in 100 of as often as it does without.
+- **Bars of slash chords.** A bar of nothing but slash chords varies in every chorus, if any choice
+  of octaves would do that. Generated bars are compared with a search of all the choices.
+- **Moved chords.** Their spelling is compared with a model, on generated charts and in every key,
+  and moved symbols have to read back as their chords. A run in one key makes the same track as the
+  chart retyped there, if that has the same scales.
+- **Seeds and tempos.** Another seed gives another line, and another tempo gives the same one. An
+  option that moves nothing, such as `--lowest E1` or `--transpose 0`, changes nothing.
+- **The listing.** On generated charts, horns and keys, each row's bar, beat, chord, note, real
+  pitch, plot, job and target are read back and compared with the plan. The headings, and the lines
+  that announce a repeat or an ending, have fixed examples. Whole listings are compared with those
+  in src/command/listings/.
+- **The sound.** The tests listen to the WAV for each listed pitch on its beat, for tuning and for
+  clipping. They also listen for each click, cymbal, accent and hi-hat on its exact sample, in
+  meters from 1/4 to 5/4. Five whole tracks are compared with their checksums.
+- **Saving.** A failed save never leaves half a track under the track's name, and slow/longest.sh
+  makes the longest track possible. The track only replaces an empty file or a WAV. The command
+  looks before it plans, and again once the track is written. It can't see a file that another
+  program saves after that, while the track is being synced to the disk.
