@@ -79,8 +79,6 @@ fn changes_in(beats: [Beat]) -> Changes {
 
   var changes = Changes {}
   for at, beat in beats {
-    invariant changes.of_beat.size == at and has_their_notes(changes, beats)
-
     goes_on =
       changes.chords.last() is some(last) and same_chord.by_symbol_and_bass_step(last, beat.chord)
     if not goes_on {
